@@ -1,0 +1,48 @@
+import ./samples { FewRelays, route_of }
+
+fn sorted_relays(routes: [Route]) -> List<List<RelayId>> {
+  routes.map(route => copy route.relays).sorted()
+}
+
+test "a direct copy is enough, whatever the limit" {
+  expect completed_by(Route([]), [], each(0, 1, 1000)) is some([only]) and only.is_direct()
+}
+
+test "it takes one more route than the limit" {
+  kept = [Route([1]), Route([2, 3])]
+  expect completed_by(Route([4]), kept, 2) is some(found) and found.size == 3
+  expect completed_by(Route([4]), kept, 3) is none
+}
+
+test "routes that share their first, a middle or their last relay don't count together" {
+  other = each(Route([1, 5, 6]), Route([4, 2, 6]), Route([4, 5, 3]))
+  expect completed_by(other, [Route([1, 2, 3]), other], 1) is none
+}
+
+test "a route that blocks two others is passed over" {
+  routes = [Route([1, 2]), Route([1, 3, 4]), Route([5, 6, 2])]
+  expect sorted_relays(most_independent(routes)) == [[1, 3, 4], [5, 6, 2]]
+}
+
+// The size of the largest subset in which no relay is on two routes, by trying every subset.
+fn most_by_brute_force(routes: [FewRelays]) -> Int {
+  var most = 0
+  for subset in 0..1 << routes.size {
+    var uses = [0; 9], size = 0
+    for at, relays in routes {
+      if ((subset >> at) & 1) == 0 { continue }
+      size += 1
+      for relay in Set.of(relays) { uses[relay] += 1 }
+    }
+
+    if uses.all(count => count <= 1) { most = max(most, size) }
+  }
+
+  most
+}
+
+type FewRoutes = List<FewRelays> where it.size <= 10
+
+test "the search finds as many routes as trying every subset does" (heard: FewRoutes) {
+  expect most_independent(heard.map(relays => route_of(relays))).size == most_by_brute_force(heard)
+}
