@@ -45,6 +45,10 @@ pub fn keep_if_useful(edit kept: List<Route>, route: Route) -> Bool {
     identical(each, route) or any earlier in old kept { identical(earlier, each) }
   }
 
+  claim if result {
+    any each in kept { identical(each, route) }
+  }
+
   claim any each in kept { route.is_detour_of(each) }
   claim every earlier in old kept {
     any each in kept { earlier.is_detour_of(each) }

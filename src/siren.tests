@@ -1,0 +1,69 @@
+import ./samples { warning }
+
+fn new_siren() -> Siren { Siren(0, fault_limit: 1, relay_count: 9) }
+
+// Delivers a copy from the last of `relays`, or from the source if there are none.
+fn Siren.hear_along(edit self, relays: [RelayId], notice: Notice) -> ignorable Message? {
+  neighbor = relays.last() else return @hear(:source, Message { notice, crossed: [] }, 0s)
+  @hear(:relay(neighbor), Message { notice, crossed: relays[..relays.size - 1] }, 0s)
+}
+
+test "a copy from the source is accepted at once, and only once" {
+  var siren = new_siren()
+  expect siren.hear_along([], warning(1)) == Message { notice: warning(1), crossed: [] }
+  expect siren.hear_along([], warning(1)) is none
+  expect siren.accepted.size == 1
+}
+
+test "a distant warning is accepted when its second independent route arrives" {
+  var siren = new_siren()
+  siren.hear_along([1, 2], warning(1))
+  siren.hear_along([1, 3], warning(1))
+  expect siren.accepted.is_empty()
+
+  siren.hear_along([4, 2], warning(1))
+  expect siren.acceptance_of(warning(1)) is some(acceptance)
+    and acceptance.evidence.map(route => copy route.relays) == [[1, 3], [4, 2]]
+}
+
+test "one neighbor can't pass for the source, or for several routes" {
+  var siren = new_siren()
+  for invented in 2..9 { siren.hear_along([invented, 1], warning(1)) }
+  siren.hear_along([1], warning(1))
+  expect siren.accepted.is_empty()
+}
+
+test "copies that differ in any way don't count together" {
+  altered = each(
+    Notice { ..warning(1), text: "leave now" },
+    Notice { ..warning(1), text: "Leave now " },
+    Notice { ..warning(1), area: "Ridge" },
+    Notice { ..warning(1), number: 2 },
+    Notice { ..warning(1), kind: :cancellation },
+  )
+  var siren = new_siren()
+  siren.hear_along([1], altered)
+  siren.hear_along([2], warning(1))
+  expect siren.accepted.is_empty()
+
+  // Nor does the altered copy get in the way of the real one.
+  siren.hear_along([1], warning(1))
+  expect siren.accepted.map(acceptance => copy acceptance.notice) == [warning(1)]
+}
+
+test "useful copies are passed on before and after the warning is accepted" {
+  var siren = new_siren()
+  for neighbor in 1..5 {
+    expect siren.hear_along([neighbor], warning(1))
+      == Message { notice: warning(1), crossed: [neighbor] }
+    expect siren.hear_along([neighbor, 8], warning(1)) is none
+  }
+
+  expect siren.accepted.size == 1
+}
+
+test "a copy that has looped, or names a relay that doesn't exist, is ignored" {
+  var siren = new_siren()
+  expect siren.hear_along([each(0, 1, 9, 1 << 50), 2, 1], warning(1)) is none
+  expect siren.heard.is_empty()
+}
