@@ -1,6 +1,6 @@
-import ./samples { warning }
+import ./samples { cancellation, warning }
 
-fn new_siren() -> Siren { Siren(0, fault_limit: 1, relay_count: 9) }
+fn new_siren() -> Siren { Siren(0, "ridge", fault_limit: 1, relay_count: 9) }
 
 // Delivers a copy from the last of `relays`, or from the source if there are none.
 fn Siren.hear_along(edit self, relays: [RelayId], notice: Notice) -> ignorable Message? {
@@ -66,4 +66,52 @@ test "a copy that has looped, or names a relay that doesn't exist, is ignored" {
   var siren = new_siren()
   expect siren.hear_along([each(0, 1, 9, 1 << 50), 2, 1], warning(1)) is none
   expect siren.heard.is_empty()
+}
+
+fn Siren.confirm(edit self, notice: Notice) {
+  @hear_along([1], notice)
+  @hear_along([2], notice)
+}
+
+fn Siren.effects(self) -> List<Effect> { @accepted.map(acceptance => acceptance.effect) }
+
+test "a warning sounds the siren, a cancellation silences it, and a new warning sounds it again" {
+  var siren = new_siren()
+  for (notice, is_sounding) in [(warning(1), true), (cancellation(2), false), (warning(3), true)] {
+    siren.confirm(notice)
+    expect siren.is_sounding() == is_sounding
+  }
+
+  expect siren.effects() == [:sounded, :silenced, :sounded]
+}
+
+test "a warning that arrives after its cancellation doesn't sound" {
+  var siren = new_siren()
+  siren.confirm(cancellation(each(1, 2)))
+  siren.confirm(warning(1))
+  expect not siren.is_sounding() and siren.effects() == [:silenced, :superseded]
+}
+
+test "a cancelled warning that's replayed doesn't sound again, even from the source" {
+  var siren = new_siren()
+  siren.confirm(warning(1))
+  siren.confirm(cancellation(1))
+  siren.hear_along([3], warning(1))
+  siren.hear_along([], warning(1))
+  expect not siren.is_sounding() and siren.effects() == [:sounded, :silenced]
+}
+
+test "an old, an unconfirmed or another area's cancellation doesn't silence the siren" {
+  var siren = new_siren()
+  siren.hear_along([1], cancellation(Int.max_value()))
+  siren.confirm(warning(3))
+  siren.confirm(cancellation(2))
+  siren.confirm(Notice { ..cancellation(4), area: "valley" })
+  expect siren.is_sounding() and siren.effects() == [:sounded, :superseded, :other_area]
+}
+
+test "another area's warning is passed on, but doesn't sound" {
+  var siren = new_siren()
+  expect siren.hear_along([], Notice { ..warning(1), area: "valley" }) is not none
+  expect not siren.is_sounding()
 }
