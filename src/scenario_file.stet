@@ -1,0 +1,146 @@
+// Reads a scenario from its text. README.md describes the format.
+import shlex
+import time
+import ./notice { Kind, Notice }
+import ./route { RelayId }
+import ./scenario { Scenario, Scheduled, Site, source_name }
+
+pub type Problem =
+  | open_quote
+  | unprintable
+  | expected(Text)
+  | bad_name(Text)
+  | bad_number(Text)
+  | bad_time(Text)
+  | name_taken(Text)
+  | unknown_siren(Text)
+  | unknown_area(Text)
+  | linked_to_itself
+  | number_reused
+  | limit_repeated
+  | limit_missing
+
+pub fn Problem.message(self) -> Text {
+  match self {
+    :open_quote => "a quote or an escape is left open"
+    :unprintable => "a word has a control character in it"
+    :expected(form) => "expected {form}"
+    :bad_name(word) => "'{word}' can't be a name, which is one word without '>'"
+    :bad_number(word) => "'{word}' isn't a whole number, or is out of range"
+    :bad_time(word) => "'{word}' isn't a time such as 0s, 250ms or 5m"
+    :name_taken(name) => "the name '{name}' is taken"
+    :unknown_siren(name) => "no siren named '{name}' is declared above"
+    :unknown_area(name) => "no area named '{name}' is declared above"
+    :linked_to_itself => "nothing can be linked to itself"
+    :number_reused => "the source already issues a notice of this kind, area and number"
+    :limit_repeated => "the fault limit is already stated"
+    :limit_missing => "no fault limit is stated, so add a line such as 'tolerate 1'"
+  }
+}
+
+pub data Mistake { line_number: Int?, problem: Problem }
+
+pub fn parse(text: Str) -> Scenario {
+  var plan = Scenario { fault_limit: 0 }, has_limit = false
+  for index, line in text.trim_prefix("\u{feff}").lines() {
+    read_line(edit plan, edit has_limit, line) catch problem {
+      fail Mistake { line_number: index + 1, problem }
+    }
+  }
+
+  if not has_limit { fail Mistake { line_number: none, problem: :limit_missing } }
+  plan
+}
+
+fn read_line(edit plan: Scenario, edit has_limit: Bool, line: Str) {
+  words = shlex.split(line, skip_comments: true) else fail Problem.open_quote
+
+  // Any word may be printed later, in the report or in a message.
+  if words.any(word => word.chars.any(c => c.is_unsafe_to_print())) { fail Problem.unprintable }
+
+  match words {
+    [] => {}
+    ["tolerate", limit] => {
+      if has_limit { fail Problem.limit_repeated }
+      plan.fault_limit = Size.of(read_number(limit)) else fail Problem.bad_number(limit)
+      has_limit = true
+    }
+    ["area", area, _, ..] => for name in words[2..] { add_site(edit plan, name, area) }
+    ["link", from, _, ..] => for to in words[2..] { add_link(edit plan, from, to) }
+    ["at", ..] => add_issue(edit plan, read_scheduled(words))
+    ["tolerate", ..] => fail Problem.expected("tolerate COUNT")
+    ["area", ..] => fail Problem.expected("area AREA SIREN...")
+    ["link", ..] => fail Problem.expected("link NAME NEIGHBOR...")
+    else => fail Problem.expected("a line that begins with tolerate, area, link or at")
+  }
+}
+
+fn add_site(edit plan: Scenario, name: Str, area: Str) {
+  // The report writes a route as its names with '>' between them.
+  if name.is_empty() or name.chars.any(c => c.is_space() or c == '>') {
+    fail Problem.bad_name(name)
+  }
+
+  if name == source_name or plan.sites.any(site => site.name == name) {
+    fail Problem.name_taken(name)
+  }
+
+  plan.sites.push(Site { name, area })
+}
+
+fn add_link(edit plan: Scenario, from: Str, to: Str) {
+  if from == to { fail Problem.linked_to_itself }
+  if from == source_name or to == source_name {
+    neighbor = find_siren(plan, if from == source_name { to } else { from })
+    plan.source_neighbors.push_unique(neighbor)
+    return
+  }
+
+  (one, other) = (find_siren(plan, from), find_siren(plan, to))
+  plan.sites[one].neighbors.push_unique(other)
+  plan.sites[other].neighbors.push_unique(one)
+}
+
+fn add_issue(edit plan: Scenario, take issue: Scheduled) {
+  Notice { kind, area, number, .. } = issue.notice
+  if not plan.sites.any(site => site.area == area) { fail Problem.unknown_area(area) }
+
+  // Neither of two such notices would supersede the other, so sirens could end up disagreeing.
+  for earlier in plan.issues {
+    if earlier.notice.kind == kind
+        and earlier.notice.area == area
+        and earlier.notice.number == number {
+      fail Problem.number_reused
+    }
+  }
+
+  plan.issues.push(issue)
+}
+
+fn find_siren(plan: Scenario, name: Str) -> RelayId {
+  plan.sites.find_where(site => site.name == name) else fail Problem.unknown_siren(name)
+}
+
+fn read_scheduled(words: [Text]) -> Scheduled {
+  ["at", at, kind, area, number, text] =
+    words else fail Problem.expected("at TIME warning|cancellation AREA NUMBER \"TEXT\"")
+
+  Scheduled {
+    at: read_time(at),
+    notice: Notice { kind: read_kind(kind), area, number: read_number(number), text },
+  }
+}
+
+fn read_kind(word: Str) -> Kind {
+  Kind.from_name(word) else fail Problem.expected("warning or cancellation, not '{word}'")
+}
+
+fn read_number(word: Str) -> Int {
+  if word.to_int() is some(number) and number >= 0 { return number }
+  fail Problem.bad_number(word)
+}
+
+fn read_time(word: Str) -> Duration {
+  if time.parse_duration(word) is some(length) and length >= 0s { return length }
+  fail Problem.bad_time(word)
+}

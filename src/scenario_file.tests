@@ -1,0 +1,85 @@
+import ./samples { cancellation, warning }
+
+const sample = """
+  tolerate 1  # a comment
+  area ridge ash birch
+
+  area "Long Valley" creek
+  link source ash
+  link birch source ash creek
+  link ash birch
+  at 0s warning ridge 1 "Leave now"
+  at 1m30s cancellation ridge 1 "All clear"
+  """
+
+test "each kind of line is read, with either line ending" {
+  text = each("{sample}", "\u{feff}" + sample.replace("\n", "\r\n"))
+  expect parse(text) == Scenario {
+    fault_limit: 1,
+    sites: [
+      Site { name: "ash", area: "ridge", neighbors: [1] },
+      Site { name: "birch", area: "ridge", neighbors: [0, 2] },
+      Site { name: "creek", area: "Long Valley", neighbors: [1] },
+    ],
+    source_neighbors: [0, 1],
+    issues: [
+      Scheduled { at: 0s, notice: warning(1) },
+      Scheduled { at: 90s, notice: cancellation(1) },
+    ],
+  }
+}
+
+fn problem_with(line: Str) -> Problem? {
+  _ = parse("{sample}\n{line}") catch mistake {
+    expect mistake.line_number == 10
+    return mistake.problem
+  }
+
+  none
+}
+
+test "a mistake is refused with its line" {
+  expect problem_with("tolerate 2") == :limit_repeated
+  expect problem_with("area coast ash") == :name_taken("ash")
+  expect problem_with("area coast source") == :name_taken("source")
+  expect problem_with("area coast " + each("''", "'a b'", "a>b")) is some(:bad_name(_))
+  expect problem_with("area coast a\u{1b}[2J") == :unprintable
+  expect problem_with("link ash elm") == :unknown_siren("elm")
+  expect problem_with(each("link ash ash", "link source source")) == :linked_to_itself
+  expect problem_with("at 0s warning rigde 2 Go") == :unknown_area("rigde")
+  expect problem_with("at 0s warning ridge 1 Go") == :number_reused
+  expect problem_with("at 0s warning ridge 2 \"Go") == :open_quote
+  expect problem_with("at -1s warning ridge 2 Go") == :bad_time("-1s")
+}
+
+test "a number has to be whole and in range" {
+  word = each("-1", "1.5", "two", "9223372036854775808")
+  expect problem_with("at 0s warning ridge {word} Go") == :bad_number(word)
+  expect parse("tolerate {word}") fails Mistake { problem: :bad_number(_), .. }
+}
+
+test "a line of the wrong shape is refused" {
+  line = each(
+    "siren elm",
+    "tolerate",
+    "area coast",
+    "link ash",
+    "at 0s alert ridge 2 Go",
+    "at 0s warning ridge 2 Leave now",
+  )
+  expect problem_with(line) is some(:expected(_))
+}
+
+test "the fault limit has no default" {
+  expect parse(each("", "area ridge ash")) fails Mistake {
+    line_number: none,
+    problem: :limit_missing,
+  }
+}
+
+test "damaged text is read or refused, and never panics" (position: u16, new_byte: u8?) {
+  var input = copy sample.bytes
+  index = Int(position) % input.size
+  if new_byte is some(byte) { input[index] = byte } else { input.truncate(index) }
+  _ = parse(input.utf8_lossy()) catch mistake { expect not mistake.problem.message().is_empty() }
+}
