@@ -1,0 +1,90 @@
+// Describes a finished run: what each siren did, and then the evidence for each notice.
+import time
+import unicode
+import ./evidence
+import ./notice { Notice }
+import ./route { Route }
+import ./scenario { Scenario, source_name }
+import ./siren { Acceptance, Siren }
+
+pub fn describe(plan: Scenario, sirens: [Siren]) -> Text {
+  var sections: List<Text> = [
+    heading(plan),
+    section("Sirens", sirens.map(siren => summary_row(plan, siren))),
+  ]
+  for issue in plan.issues.sorted_by(each => each.at) {
+    origin = "Issued at {time.format_duration(issue.at)}"
+    sections.push(notice_section(plan, sirens, origin, issue.notice))
+  }
+
+  sections.join("\n")
+}
+
+fn heading(plan: Scenario) -> Text {
+  needed = (plan.fault_limit + 1).with_noun("independent route", "independent routes")
+  "Fault limit {plan.fault_limit}: a siren that can't hear the source needs {needed}.\n"
+}
+
+fn section(title: Str, rows: [List<Text>]) -> Text {
+  var text = "{title}\n"
+  for line in unicode.format_table(rows, []).lines() { text.add("  {line.trim_end()}\n") }
+  text
+}
+
+fn summary_row(plan: Scenario, siren: Siren) -> List<Text> {
+  var events = siren.accepted.filter_map(acceptance => event_text(acceptance))
+  for issue in plan.issues {
+    notice = issue.notice
+    if notice.area == siren.area and siren.acceptance_of(notice) is none {
+      events.push("lacked routes for {label(notice)}")
+    }
+  }
+
+  state = if siren.is_sounding() { "SOUNDING" } else { "quiet" }
+  [plan.sites[siren.id].name, siren.area, state, events.join(", ")]
+}
+
+fn event_text(acceptance: Acceptance) -> Text? {
+  at = time.format_duration(acceptance.at)
+  match acceptance.effect {
+    :sounded => "sounded at {at}"
+    :silenced => "cancelled at {at}"
+    :superseded => "ignored outdated {label(acceptance.notice)} at {at}"
+    :other_area => none
+  }
+}
+
+fn label(notice: Notice) -> Text { "{notice.kind.name} {notice.number}" }
+
+fn notice_section(plan: Scenario, sirens: [Siren], origin: Str, notice: Notice) -> Text {
+  title = "{origin}: {label(notice)} for {notice.area}, \"{notice.text}\""
+  section(title, sirens.flat_map(siren => evidence_rows(plan, siren, notice)))
+}
+
+// One row for each route, the first of which also has the siren and its verdict.
+fn evidence_rows(plan: Scenario, siren: Siren, notice: Notice) -> List<List<Text>> {
+  name = plan.sites[siren.id].name
+  (verdict, routes) = verdict_on(siren, notice)
+  lines = routes.map(route => route_text(plan, route, name)).sorted()
+  if lines.is_empty() { return [[name, verdict]] }
+
+  var rows: List<List<Text>> = [[name, verdict, lines[0]]]
+  for line in lines[1..] { rows.push(["", "", line]) }
+  rows
+}
+
+fn verdict_on(siren: Siren, notice: Notice) -> (Text, List<Route>) {
+  if siren.acceptance_of(notice) is some(acceptance) {
+    return ("accepted at {time.format_duration(acceptance.at)}", acceptance.evidence)
+  }
+
+  kept = siren.heard.get(notice) else return ("never heard it", [])
+  best = evidence.most_independent(kept)
+  ("only {best.size} of {siren.fault_limit + 1} routes", best)
+}
+
+fn route_text(plan: Scenario, route: Route, receiver: Str) -> Text {
+  var text = "{source_name}"
+  for relay in route.relays { text.add(" > {plan.sites[relay].name}") }
+  "{text} > {receiver}"
+}
