@@ -1,4 +1,5 @@
 // Runs a scenario: every siren follows its rules until no copy is left in the air.
+import ./fault { Outgoing }
 import ./radio { Air }
 import ./scenario { Scenario }
 import ./siren { Message, Siren }
@@ -13,6 +14,12 @@ pub fn run(plan: Scenario, seed: Int) -> List<Siren> {
     })
   }
 
+  for id, faults in plan.faulty {
+    for forged in fault.forgeries(faults, plan.source_neighbors) {
+      air.broadcast(forged.at, :relay(id), plan.sites[id].neighbors, forged.message)
+    }
+  }
+
   var sirens = List<Siren>()
   for id, site in plan.sites {
     sirens.push(Siren(id, site.area, plan.fault_limit, plan.sites.size))
@@ -22,7 +29,9 @@ pub fn run(plan: Scenario, seed: Int) -> List<Siren> {
   while air.next() is some(arrival) {
     id = arrival.receiver
     onward = sirens[id].hear(arrival.sender, arrival.message, arrival.arrives) else continue
-    air.broadcast(arrival.arrives, :relay(id), plan.sites[id].neighbors, onward)
+    var sent = Outgoing { at: arrival.arrives, message: onward }
+    if plan.faulty.get(id) is some(faults) { sent = fault.distort(faults, sent) else continue }
+    air.broadcast(sent.at, :relay(id), plan.sites[id].neighbors, sent.message)
   }
 
   sirens

@@ -24,13 +24,13 @@ fn random_plan(edit rng: random.Rng) -> Scenario {
   plan
 }
 
-// `removed` has a bit for each relay that can't be crossed.
+// Whether there's a way through healthy relays, without those that have a bit in `removed`.
 fn is_reachable(plan: Scenario, target: Int, removed: Int) -> Bool {
   var reached = copy plan.source_neighbors, next = 0
   while next < reached.size {
     relay = reached[next]
     next += 1
-    if ((removed >> relay) & 1) == 1 { continue }
+    if ((removed >> relay) & 1) == 1 or plan.faulty.has(relay) { continue }
     for neighbor in plan.sites[relay].neighbors { reached.push_unique(neighbor) }
   }
 
@@ -82,4 +82,64 @@ test "when a cancellation races its warning, either may win, and the siren ends 
   }
 
   expect 0 < overtaken < 50
+}
+
+// The lies are few, so that faulty relays often agree on one.
+const any_fault: List<fault.Fault> = [
+  :silent,
+  :garbles_text("Stay home"),
+  :garbles_area("valley"),
+  :garbles_number(9),
+  :garbles_kind(:cancellation),
+  :garbles_kind(:warning),
+  :hides_route,
+  :holds_warnings(1m),
+  :forges(0s, warning(9)),
+  :forges(0s, cancellation(9)),
+  :forges(0s, cancellation(1)),
+  :forges(1m, warning(1)),
+]
+
+// Makes as many relays faulty as the limit allows, and sometimes cancels the warning.
+fn random_attack(edit rng: random.Rng) -> Scenario {
+  var plan = random_plan(edit rng)
+  if rng.chance(0.5) {
+    plan.issues.push(Scheduled { at: 2s, notice: cancellation(1) })
+  }
+
+  for id in rng.sample(List.filled_by(plan.sites.size, index => Size(index)), plan.fault_limit) {
+    plan.faulty[id] = rng.sample(any_fault, rng.between(1, 4))
+  }
+
+  plan
+}
+
+test "under attack, no siren accepts a notice unless the source has already issued it" (seed: Int) {
+  var rng = random.new(seed)
+  plan = random_attack(edit rng)
+  for siren in run(plan, seed) {
+    for acceptance in siren.accepted {
+      expect plan.issues.any(
+        issue => issue.notice == acceptance.notice and issue.at < acceptance.at
+      )
+    }
+  }
+}
+
+test "under attack, a siren with enough healthy routes still follows the source" (seed: Int) {
+  var rng = random.new(seed)
+  plan = random_attack(edit rng)
+  is_cancelled = plan.issues.size == 2
+  for id, siren in run(plan, seed) {
+    if not has_enough_routes(plan, id) { continue }
+    expect plan.issues.all(issue => siren.acceptance_of(issue.notice) is not none)
+    expect siren.is_sounding() == not is_cancelled
+  }
+}
+
+test "one liar more than the limit can fool a siren" {
+  var plan = scenario_file.parse("tolerate 2\narea ridge a b c far\nlink far a b c")
+  liars = each(2, 3)
+  for id in 0..liars { plan.faulty[id] = [:forges(0s, warning(9))] }
+  expect run(plan, 1)[3].is_sounding() == (liars == 3)
 }

@@ -1,4 +1,5 @@
 // What a simulation is given: the sirens, their radio links, and what happens when.
+import ./fault { Fault }
 import ./notice { Notice }
 import ./route { RelayId }
 
@@ -12,4 +13,11 @@ pub data Scenario {
   sites: List<Site> = [],  // A RelayId is an index into this list.
   source_neighbors: List<RelayId> = [],
   issues: List<Scheduled> = [],
+  faulty: Map<RelayId, List<Fault>> = Map(),
+}
+
+pub fn Scenario.is_within_limit(self) -> Bool { @faulty.size <= @fault_limit }
+
+pub fn Scenario.is_issued(self, notice: Notice) -> Bool {
+  @issues.any(issue => issue.notice == notice)
 }
