@@ -12,10 +12,11 @@ const healthy = """
 
 const healthy_report = """
   Fault limit 1: a siren that can't hear the source needs 2 independent routes.
+  Faulty relays: 0, which is within the limit.
 
   Sirens
-    ash    ridge   SOUNDING  sounded at 733ms
-    dam    ridge   SOUNDING  sounded at 1.185s
+    ash    ridge   SOUNDING  sounded warning 1 at 733ms
+    dam    ridge   SOUNDING  sounded warning 1 at 1.185s
     farm   ridge   quiet     lacked routes for warning 1
     hut    ridge   quiet     lacked routes for warning 1
     birch  valley  quiet
@@ -37,6 +38,40 @@ test "the report says who sounded, on what evidence, and who lacked routes" with
   with_tool(() => {
     expect run_command("healthy") == CommandResult { stdout: "{healthy_report}\n" }
     expect run_command("", input: healthy) == CommandResult { stdout: "{healthy_report}\n" }
+  })
+}
+
+const garbled: [u8] = embed "../examples/garbled.txt"
+const garbled_report: [u8] = embed "../examples/garbled.report"
+const late_warning: [u8] = embed "../examples/late-warning.txt"
+const late_warning_report: [u8] = embed "../examples/late-warning.report"
+const too_many_faults: [u8] = embed "../examples/too-many-faults.txt"
+const too_many_faults_report: [u8] = embed "../examples/too-many-faults.report"
+
+fn expect_report(example: [u8], expected: [u8]) {
+  expect run_command("", input: example.utf8_lossy())
+    == CommandResult { stdout: expected.utf8_lossy() }
+}
+
+test "each example gives the report that's kept beside it" with scenarios {
+  with_tool(() => {
+    expect_report(garbled, garbled_report)
+    expect_report(late_warning, late_warning_report)
+    expect_report(too_many_faults, too_many_faults_report)
+  })
+}
+
+test "a siren that can't confirm the cancellation keeps sounding, and says why" with scenarios {
+  input = """
+    {healthy}
+    at 1m cancellation ridge 2 "All clear"
+    faulty birch garbles number 1
+    """
+  with_tool(() => {
+    output = run_command("", input: input).stdout
+    expect output.lines().first_where(line => line.starts_with("  dam")) is some(row)
+      and row.contains("SOUNDING")
+      and row.ends_with("lacked routes for cancellation 2")
   })
 }
 

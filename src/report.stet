@@ -17,12 +17,36 @@ pub fn describe(plan: Scenario, sirens: [Siren]) -> Text {
     sections.push(notice_section(plan, sirens, origin, issue.notice))
   }
 
+  for notice in false_notices(plan, sirens) {
+    sections.push(notice_section(plan, sirens, "Never issued", notice))
+  }
+
   sections.join("\n")
 }
 
 fn heading(plan: Scenario) -> Text {
   needed = (plan.fault_limit + 1).with_noun("independent route", "independent routes")
+  standing = if plan.is_within_limit() {
+    "within the limit"
+  } else {
+    "OVER THE LIMIT, so sirens may be fooled"
+  }
+
   "Fault limit {plan.fault_limit}: a siren that can't hear the source needs {needed}.\n"
+    + "Faulty relays: {plan.faulty.size}, which is {standing}.\n"
+}
+
+// The notices that reached a healthy siren, though the source never issued them.
+fn false_notices(plan: Scenario, sirens: [Siren]) -> Set<Notice> {
+  var notices = Set<Notice>()
+  for siren in sirens {
+    if plan.faulty.has(siren.id) { continue }
+    for notice, _ in siren.heard {
+      if not plan.is_issued(notice) { notices.add(notice) }
+    }
+  }
+
+  notices
 }
 
 fn section(title: Str, rows: [List<Text>]) -> Text {
@@ -32,7 +56,10 @@ fn section(title: Str, rows: [List<Text>]) -> Text {
 }
 
 fn summary_row(plan: Scenario, siren: Siren) -> List<Text> {
-  var events = siren.accepted.filter_map(acceptance => event_text(acceptance))
+  name = plan.sites[siren.id].name
+  if plan.faulty.has(siren.id) { return [name, siren.area, "faulty"] }
+
+  var events = siren.accepted.filter_map(acceptance => event_text(plan, acceptance))
   for issue in plan.issues {
     notice = issue.notice
     if notice.area == siren.area and siren.acceptance_of(notice) is none {
@@ -41,15 +68,17 @@ fn summary_row(plan: Scenario, siren: Siren) -> List<Text> {
   }
 
   state = if siren.is_sounding() { "SOUNDING" } else { "quiet" }
-  [plan.sites[siren.id].name, siren.area, state, events.join(", ")]
+  [name, siren.area, state, events.join(", ")]
 }
 
-fn event_text(acceptance: Acceptance) -> Text? {
+fn event_text(plan: Scenario, acceptance: Acceptance) -> Text? {
+  notice = acceptance.notice
+  cause = if plan.is_issued(notice) { label(notice) } else { "FALSE {label(notice)}" }
   at = time.format_duration(acceptance.at)
   match acceptance.effect {
-    :sounded => "sounded at {at}"
-    :silenced => "cancelled at {at}"
-    :superseded => "ignored outdated {label(acceptance.notice)} at {at}"
+    :sounded => "sounded {cause} at {at}"
+    :silenced => "obeyed {cause} at {at}"
+    :superseded => "ignored outdated {cause} at {at}"
     :other_area => none
   }
 }
@@ -58,7 +87,15 @@ fn label(notice: Notice) -> Text { "{notice.kind.name} {notice.number}" }
 
 fn notice_section(plan: Scenario, sirens: [Siren], origin: Str, notice: Notice) -> Text {
   title = "{origin}: {label(notice)} for {notice.area}, \"{notice.text}\""
-  section(title, sirens.flat_map(siren => evidence_rows(plan, siren, notice)))
+  var rows = List<List<Text>>()
+  for siren in sirens {
+    is_relevant = siren.heard.has(notice) or plan.is_issued(notice)
+    if is_relevant and not plan.faulty.has(siren.id) {
+      rows.append(evidence_rows(plan, siren, notice))
+    }
+  }
+
+  section(title, rows)
 }
 
 // One row for each route, the first of which also has the siren and its verdict.
@@ -85,6 +122,10 @@ fn verdict_on(siren: Siren, notice: Notice) -> (Text, List<Route>) {
 
 fn route_text(plan: Scenario, route: Route, receiver: Str) -> Text {
   var text = "{source_name}"
-  for relay in route.relays { text.add(" > {plan.sites[relay].name}") }
+  for relay in route.relays {
+    text.add(" > {plan.sites[relay].name}")
+    if plan.faulty.has(relay) { text.add(" (faulty)") }
+  }
+
   "{text} > {receiver}"
 }

@@ -1,6 +1,7 @@
 // Reads a scenario from its text. README.md describes the format.
 import shlex
 import time
+import ./fault { Fault }
 import ./notice { Kind, Notice }
 import ./route { RelayId }
 import ./scenario { Scenario, Scheduled, Site, source_name }
@@ -16,6 +17,7 @@ pub type Problem =
   | unknown_siren(Text)
   | unknown_area(Text)
   | linked_to_itself
+  | faulty_source
   | number_reused
   | limit_repeated
   | limit_missing
@@ -32,6 +34,7 @@ pub fn Problem.message(self) -> Text {
     :unknown_siren(name) => "no siren named '{name}' is declared above"
     :unknown_area(name) => "no area named '{name}' is declared above"
     :linked_to_itself => "nothing can be linked to itself"
+    :faulty_source => "the source is trusted, so it can't be faulty"
     :number_reused => "the source already issues a notice of this kind, area and number"
     :limit_repeated => "the fault limit is already stated"
     :limit_missing => "no fault limit is stated, so add a line such as 'tolerate 1'"
@@ -68,10 +71,12 @@ fn read_line(edit plan: Scenario, edit has_limit: Bool, line: Str) {
     ["area", area, _, ..] => for name in words[2..] { add_site(edit plan, name, area) }
     ["link", from, _, ..] => for to in words[2..] { add_link(edit plan, from, to) }
     ["at", ..] => add_issue(edit plan, read_scheduled(words))
+    ["faulty", name, ..] => add_fault(edit plan, name, read_fault(words[2..]))
     ["tolerate", ..] => fail Problem.expected("tolerate COUNT")
     ["area", ..] => fail Problem.expected("area AREA SIREN...")
     ["link", ..] => fail Problem.expected("link NAME NEIGHBOR...")
-    else => fail Problem.expected("a line that begins with tolerate, area, link or at")
+    ["faulty"] => fail Problem.expected("faulty SIREN FAULT")
+    else => fail Problem.expected("a line that begins with tolerate, area, link, at or faulty")
   }
 }
 
@@ -117,8 +122,32 @@ fn add_issue(edit plan: Scenario, take issue: Scheduled) {
   plan.issues.push(issue)
 }
 
+fn add_fault(edit plan: Scenario, name: Str, take fault: Fault) {
+  if name == source_name { fail Problem.faulty_source }
+  id = find_siren(plan, name)
+  plan.faulty.get_or_insert(id, []).push(fault)
+}
+
 fn find_siren(plan: Scenario, name: Str) -> RelayId {
   plan.sites.find_where(site => site.name == name) else fail Problem.unknown_siren(name)
+}
+
+fn read_fault(words: [Text]) -> Fault {
+  match words {
+    ["silent"] => :silent
+    ["garbles", "text", text] => :garbles_text(text)
+    ["garbles", "area", area] => :garbles_area(area)
+    ["garbles", "number", number] => :garbles_number(read_number(number))
+    ["garbles", "kind", kind] => :garbles_kind(read_kind(kind))
+    ["garbles", ..] => fail Problem.expected("garbles text|area|number|kind VALUE")
+    ["hides", "route"] => :hides_route
+    ["holds", "warnings", delay] => :holds_warnings(read_time(delay))
+    ["forges", ..] => {
+      forgery = read_scheduled(words[1..])
+      :forges(forgery.at, forgery.notice)
+    }
+    else => fail Problem.expected("silent, garbles, hides route, holds warnings TIME or forges")
+  }
 }
 
 fn read_scheduled(words: [Text]) -> Scheduled {

@@ -70,6 +70,37 @@ test "a line of the wrong shape is refused" {
   expect problem_with(line) is some(:expected(_))
 }
 
+test "each kind of fault is read, and a relay with several counts once" {
+  faults = """
+    faulty ash garbles text "Stay home"
+    faulty ash garbles area nowhere
+    faulty ash garbles number 7
+    faulty ash garbles kind cancellation
+    faulty ash hides route
+    faulty ash holds warnings 2m
+    faulty creek silent
+    faulty creek forges at 5s warning ridge 9 "Leave now"
+    """
+  plan = parse("{sample}\n{faults}")
+  expect plan.faulty.size == 2
+  expect plan.faulty[0] == [
+    :garbles_text("Stay home"),
+    :garbles_area("nowhere"),
+    :garbles_number(7),
+    :garbles_kind(:cancellation),
+    :hides_route,
+    :holds_warnings(2m),
+  ]
+  expect plan.faulty[2] == [:silent, :forges(5s, warning(9))]
+}
+
+test "a fault has to be a known one, of a known siren" {
+  expect problem_with("faulty source silent") == :faulty_source
+  expect problem_with("faulty elm silent") == :unknown_siren("elm")
+  rest = each("", "ash", "ash melts", "ash garbles text", "ash holds warnings", "ash forges")
+  expect problem_with("faulty {rest}") is some(:expected(_))
+}
+
 test "the fault limit has no default" {
   expect parse(each("", "area ridge ash")) fails Mistake {
     line_number: none,
