@@ -74,6 +74,7 @@ fn choose(routes: [Route], candidates: [Size], count: Size) -> List<Route>? {
   }
 
   if count == 0 { return [] }
+  if have_bottleneck(routes, candidates, count - 1) { return none }
   for at, index in candidates {
     found = extend(routes[index], routes, candidates[at + 1..], count - 1)
     if found is not none { return found }
@@ -95,4 +96,22 @@ fn extend(first: Route, routes: [Route], candidates: [Size], more: Size) -> List
   var found = try choose(routes, compatible, more)
   found.push(first)
   found
+}
+
+// Returns true if it finds `width` relays such that every candidate crosses one of them, in which
+// case at most `width` are independent. False notices always have such a bottleneck, and finding
+// it saves trying every combination of their routes. It picks greedily, and a miss only costs time.
+fn have_bottleneck(routes: [Route], candidates: [Size], width: Size) -> Bool {
+  var open = copy candidates
+  for _ in 0..width {
+    var crossings = Map<RelayId, Int>()
+    for index in open {
+      for relay in routes[index].relays { crossings.increment(relay) }
+    }
+
+    busiest = crossings.keys().max_by(relay => crossings[relay]) else break
+    open.retain(index => not routes[index].relays.has(busiest))
+  }
+
+  open.is_empty()
 }

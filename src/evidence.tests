@@ -46,3 +46,12 @@ type FewRoutes = List<FewRelays> where it.size <= 10
 test "the search finds as many routes as trying every subset does" (heard: FewRoutes) {
   expect most_independent(heard.map(relays => route_of(relays))).size == most_by_brute_force(heard)
 }
+
+test "many routes through too few relays are ruled out without trying every combination" {
+  var routes = List<Route>()
+  for liar in 0..12 {
+    for neighbor in 12..40 { routes.push(Route([liar, neighbor])) }
+  }
+
+  expect most_independent(routes).size == 12
+}
