@@ -76,7 +76,11 @@ pub spec fn recorded(sender: Sender, message: Message) -> [RelayId] {
 pub fn Siren.hear(edit self, sender: Sender, message: Message, now: Duration) -> Message? {
   claim @fault_limit == old @fault_limit and @area == old @area
 
-  // No copy undoes a cancellation.
+  // Nothing that was accepted is forgotten, and no copy undoes a cancellation.
+  claim every earlier in old @accepted {
+    any acceptance in @accepted { identical(acceptance, earlier) }
+  }
+
   claim every number: Int {
     if (old self).has_cancelled(number) { @has_cancelled(number) }
   }
