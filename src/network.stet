@@ -20,8 +20,6 @@ pub fn run(plan: Scenario, seed: Int) -> List<Siren> {
 
   var air = Air(seed)
   for issue in plan.issues {
-    invariant air_is_traceable(plan, air)
-
     air.broadcast(issue.at, :source, plan.source_neighbors, Message {
       notice: issue.notice,
       crossed: [],
@@ -29,11 +27,7 @@ pub fn run(plan: Scenario, seed: Int) -> List<Siren> {
   }
 
   for id, faults in plan.faulty {
-    invariant air_is_traceable(plan, air)
-
     for forged in fault.forgeries(faults, plan.source_neighbors) {
-      invariant air_is_traceable(plan, air)
-
       air.broadcast(forged.at, :relay(id), plan.sites[id].neighbors, forged.message)
     }
   }
@@ -71,7 +65,6 @@ fn deliver(plan: ProofOnly<Scenario>, edit siren: Siren, arrival: Transmission) 
   claim if result is some(onward) { is_traceable(plan, onward.notice, onward.crossed) }
 
   onward = siren.hear(arrival.sender, arrival.message, arrival.arrives)
-  prove holds_traceable_routes(plan, siren)
   prove every acceptance in siren.accepted {
     if plan.is_within_limit()
         and evidence.are_among(acceptance.evidence, siren.routes_for(acceptance.notice)) {

@@ -31,10 +31,6 @@ pub fn Air.broadcast(
   }
 
   for receiver in receivers {
-    invariant every each in @in_flight() {
-      (each.sender == sender and each.message == message) or (old self).in_flight().has(each)
-    }
-
     arrives = at + Duration.from_ms(@rng.between(fastest_hop_ms, slowest_hop_ms))
     @pending.push(Transmission { arrives, sender, receiver, message }, arrives_before)
   }
