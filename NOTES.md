@@ -21,3 +21,18 @@ A *notice* is a warning or a cancellation.
 5. A siren sounds exactly when the latest notice that it has accepted for its own area is a warning.
 6. A siren that has enough independent routes through healthy relays accepts every notice that the
    source issues, whatever the faulty relays do.
+
+## Other rules
+- Every siren relays every notice, including outdated ones and those for other areas.
+- A siren belongs to one area. Names, areas and texts are compared byte for byte.
+- A siren ignores a copy whose route names that siren, a relay twice, or a relay that doesn't exist.
+- Each hop takes from 100 ms to 1 s. A run lasts until no copy is left in the air.
+- Notice numbers are whole and start from 0. The source can't issue two warnings, or two
+  cancellations, with the same area and number, or a notice for an area that has no sirens.
+- Numbers decide which notice is later, and times don't. A new warning needs a higher number than
+  the last cancellation, or sirens ignore it as outdated.
+- A siren that can't confirm a cancellation keeps sounding.
+- A scenario may have more faulty relays than its limit. The report then says so, and marks as FALSE
+  any notice that a siren acted on though it was never issued.
+- The report doesn't say whether a faulty siren sounded. It shows routes as they were recorded, so
+  the part before a faulty relay may be a lie. Sirens themselves don't know which relays are faulty.
