@@ -9,6 +9,8 @@ import ./siren { Message, Siren, recorded }
 
 // Returns the sirens as they end up. The seed decides how long each copy takes to arrive.
 pub fn run(plan: Scenario, seed: Int) -> List<Siren> {
+  claim result.size == plan.sites.size
+
   // While faulty relays stay within the limit, no siren accepts a notice that was never issued.
   claim if plan.faulty.size <= plan.fault_limit {
     every siren in result {
