@@ -1,5 +1,7 @@
 // When routes are enough to believe a notice, and the search for such routes.
-import ./route { RelayId, Route }
+part proofs/search
+
+import ./route { RelayId, Route, is_within }
 
 // No relay is on two of the routes.
 pub spec fn are_independent(routes: [Route]) -> Bool {
@@ -18,6 +20,30 @@ pub spec fn is_sufficient(routes: [Route], fault_limit: Int) -> Bool {
 pub spec fn are_among(some_routes: [Route], routes: [Route]) -> Bool {
   every route in some_routes {
     any each in routes { identical(each, route) }
+  }
+}
+
+// One of the routes uses only these relays, so it's at least as good as a route that crosses them.
+pub spec fn has_stand_in(routes: [Route], relays: [RelayId]) -> Bool {
+  any route in routes { is_within(route.relays, relays) }
+}
+
+pub spec fn have_stand_ins(routes: [Route], others: [Route]) -> Bool {
+  every other in others { has_stand_in(routes, other.relays) }
+}
+
+pub spec fn none_is_direct(routes: [Route]) -> Bool {
+  every route in routes { route.relays.size > 0 }
+}
+
+pub spec fn stands_in_for_any(route: Route, others: [Route]) -> Bool {
+  any other in others { is_within(route.relays, other.relays) }
+}
+
+// No choice of these routes, or of detours of them, has more than `most` that are independent.
+pub spec fn offer_at_most(routes: [Route], most: Int) -> Bool {
+  every others: List<Route> {
+    if are_independent(others) and have_stand_ins(routes, others) { others.size <= most }
   }
 }
 
@@ -46,7 +72,16 @@ spec fn first_faulty(route: Route, faulty: [RelayId]) -> RelayId {
 pub fn completed_by(newest: Route, kept: [Route], fault_limit: Size) -> List<Route>? {
   claim if result is some(found) { is_sufficient(found, fault_limit) }
   claim if result is some(found) { are_among(found, kept + [newest]) }
-  claim if newest.is_direct() { result is not none }
+  claim if newest.relays.size == 0 { result is not none }
+
+  // It misses none.
+  claim if result is none and none_is_direct(kept) {
+    every others: List<Route> {
+      if are_independent(others) and have_stand_ins(kept, others) {
+        others.size <= fault_limit or not stands_in_for_any(newest, others)
+      }
+    }
+  }
 
   if newest.is_direct() { return [newest] }
   extend(newest, kept, every_index(kept), fault_limit)
@@ -55,13 +90,19 @@ pub fn completed_by(newest: Route, kept: [Route], fault_limit: Size) -> List<Rou
 // Returns as many independent routes as there are.
 pub fn most_independent(routes: [Route]) -> List<Route> {
   claim are_independent(result) and are_among(result, routes)
+  claim if none_is_direct(routes) { offer_at_most(routes, result.size) }
 
   var best = List<Route>()
   while choose(routes, every_index(routes), best.size + 1) is some(better) { best = better }
   best
 }
 
-fn every_index(routes: [Route]) -> List<Size> { List.filled_by(routes.size, index => Size(index)) }
+fn every_index(routes: [Route]) -> List<Size> {
+  claim result.size == routes.size
+  claim every at in 0..routes.size { result[at] == at }
+
+  List.filled_by(routes.size, index => Size(index))
+}
 
 // Chooses `count` independent routes from those at the indexes in `candidates`. It has to
 // backtrack, since one short route can block two longer ones that are independent of each other.
@@ -73,11 +114,18 @@ fn choose(routes: [Route], candidates: [Size], count: Size) -> List<Route>? {
     }
   }
 
+  claim if result is none { falls_short(routes, candidates, count) }
+
   if count == 0 { return [] }
   if have_bottleneck(routes, candidates, count - 1) { return none }
   for at, index in candidates {
+    invariant if falls_short(routes, candidates[at..], count) {
+      falls_short(routes, candidates, count)
+    }
+
     found = extend(routes[index], routes, candidates[at + 1..], count - 1)
     if found is not none { return found }
+    proof first_is_no_help(routes, candidates[at..], count)
   }
 
   none
@@ -92,7 +140,10 @@ fn extend(first: Route, routes: [Route], candidates: [Size], more: Size) -> List
     }
   }
 
+  claim if result is none { falls_short_with(first, routes, candidates, more + 1) }
+
   compatible = candidates.filter(index => not first.shares_relay_with(routes[index]))
+  proof only_compatible_routes_help(first, routes, candidates, compatible, more)
   var found = try choose(routes, compatible, more)
   found.push(first)
   found
@@ -102,8 +153,16 @@ fn extend(first: Route, routes: [Route], candidates: [Size], more: Size) -> List
 // case at most `width` are independent. False notices always have such a bottleneck, and finding
 // it saves trying every combination of their routes. It picks greedily, and a miss only costs time.
 fn have_bottleneck(routes: [Route], candidates: [Size], width: Size) -> Bool {
+  claim if result { falls_short(routes, candidates, width + 1) }
+
   var open = copy candidates
-  for _ in 0..width {
+  spec var picked = List<RelayId>()
+  for round in 0..width {
+    invariant picked.size <= round
+    invariant every index in candidates {
+      open.has(index) or (index < routes.size and crosses_any(routes[index], picked))
+    }
+
     var crossings = Map<RelayId, Int>()
     for index in open {
       for relay in routes[index].relays { crossings.increment(relay) }
@@ -111,7 +170,9 @@ fn have_bottleneck(routes: [Route], candidates: [Size], width: Size) -> Bool {
 
     busiest = crossings.keys().max_by(relay => crossings[relay]) else break
     open.retain(index => not routes[index].relays.has(busiest))
+    spec picked = picked + [busiest]
   }
 
+  proof if open.is_empty() { bottleneck_limits_routes(routes, candidates, picked, width) }
   open.is_empty()
 }

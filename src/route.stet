@@ -16,6 +16,11 @@ pub type Route {
     }
   }
 
+// Every one of `relays` is among `others`, in whatever order.
+pub spec fn is_within(relays: [RelayId], others: [RelayId]) -> Bool {
+  every relay in relays { others.has(relay) }
+}
+
 pub fn Route.new(take relays: List<RelayId>) -> Route {
   claim result.relays == old relays
 
@@ -32,7 +37,7 @@ pub fn Route.shares_relay_with(self, other: Route) -> Bool {
 
 // A detour crosses every relay that `other` does, so `other` can take its place in any evidence.
 fn Route.is_detour_of(self, other: Route) -> Bool {
-  claim result == every relay in other.relays { @relays.has(relay) }
+  claim result == is_within(other.relays, @relays)
 
   @members.has_all(other.members)
 }

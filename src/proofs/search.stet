@@ -1,0 +1,77 @@
+// Why the search for independent routes misses none.
+part of evidence
+
+// One of the candidates, other than a direct route, can stand in for `other`.
+spec fn is_offered(routes: [Route], candidates: [Size], other: Route) -> Bool {
+  any index in candidates {
+    index < routes.size
+      and routes[index].relays.size > 0
+      and is_within(routes[index].relays, other.relays)
+  }
+}
+
+spec fn is_choice(routes: [Route], candidates: [Size], others: [Route]) -> Bool {
+  are_independent(others) and every other in others { is_offered(routes, candidates, other) }
+}
+
+// The candidates don't have `count` independent routes.
+spec fn falls_short(routes: [Route], candidates: [Size], count: Int) -> Bool {
+  every others: List<Route> {
+    if is_choice(routes, candidates, others) { others.size < count }
+  }
+}
+
+// Nor do they have `count` if one of those has to be `first`.
+spec fn falls_short_with(first: Route, routes: [Route], candidates: [Size], count: Int) -> Bool {
+  every others: List<Route> {
+    every at, other in others {
+      if are_independent(others)
+          and is_within(first.relays, other.relays)
+          and is_choice(routes, candidates, others.without(at)) {
+        others.size < count
+      }
+    }
+  }
+}
+
+proof fn only_compatible_routes_help(
+  first: Route,
+  routes: [Route],
+  candidates: [Size],
+  compatible: [Size],
+  more: Int,
+) {
+  require every index in candidates {
+    if index < routes.size and not crosses_any(first, routes[index].relays) {
+      compatible.has(index)
+    }
+  }
+
+  claim if falls_short(routes, compatible, more) {
+    falls_short_with(first, routes, candidates, more + 1)
+  }
+}
+
+proof fn first_is_no_help(routes: [Route], candidates: [Size], count: Int) {
+  require candidates.size > 0, candidates[0] < routes.size
+  require falls_short_with(routes[candidates[0]], routes, candidates[1..], count)
+  claim if falls_short(routes, candidates[1..], count) { falls_short(routes, candidates, count) }
+}
+
+proof fn bottleneck_limits_routes(
+  routes: [Route],
+  candidates: [Size],
+  picked: [RelayId],
+  width: Int,
+) {
+  require picked.size <= width
+  require every index in candidates { index < routes.size and crosses_any(routes[index], picked) }
+  claim falls_short(routes, candidates, width + 1)
+
+  prove every others: List<Route> {
+    if is_choice(routes, candidates, others) { others.size <= width }
+  } by {
+    prove every other in others { crosses_any(other, picked) }
+    if others.size > width { one_route_is_healthy(others, width, picked) }
+  }
+}
