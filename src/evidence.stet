@@ -36,14 +36,24 @@ pub spec fn none_is_direct(routes: [Route]) -> Bool {
   every route in routes { route.relays.size > 0 }
 }
 
-pub spec fn stands_in_for_any(route: Route, others: [Route]) -> Bool {
-  any other in others { is_within(route.relays, other.relays) }
-}
-
 // No choice of these routes, or of detours of them, has more than `most` that are independent.
 pub spec fn offer_at_most(routes: [Route], most: Int) -> Bool {
   every others: List<Route> {
     if are_independent(others) and have_stand_ins(routes, others) { others.size <= most }
+  }
+}
+
+pub spec fn are_too_few(routes: [Route], fault_limit: Int) -> Bool {
+  none_is_direct(routes) and offer_at_most(routes, fault_limit)
+}
+
+// The same, counting only the choices that use `newest`.
+pub spec fn are_too_few_with(newest: Route, routes: [Route], fault_limit: Int) -> Bool {
+  newest.relays.size > 0 and every others: List<Route> {
+    if are_independent(others) and have_stand_ins(routes, others) {
+      others.size <= fault_limit
+        or not any other in others { is_within(newest.relays, other.relays) }
+    }
   }
 }
 
@@ -75,16 +85,27 @@ pub fn completed_by(newest: Route, kept: [Route], fault_limit: Size) -> List<Rou
   claim if newest.relays.size == 0 { result is not none }
 
   // It misses none.
-  claim if result is none and none_is_direct(kept) {
-    every others: List<Route> {
-      if are_independent(others) and have_stand_ins(kept, others) {
-        others.size <= fault_limit or not stands_in_for_any(newest, others)
-      }
-    }
-  }
+  claim if result is none and none_is_direct(kept) { are_too_few_with(newest, kept, fault_limit) }
 
   if newest.is_direct() { return [newest] }
   extend(newest, kept, every_index(kept), fault_limit)
+}
+
+// Why it's enough to look only for routes that include the newest.
+pub proof fn only_the_newest_can_complete(
+  earlier: [Route],
+  kept: [Route],
+  newest: Route,
+  fault_limit: Int,
+) {
+  require every route in kept {
+    identical(route, newest) or any each in earlier { identical(each, route) }
+  }
+
+  claim if none_is_direct(earlier) and newest.relays.size > 0 { none_is_direct(kept) }
+  claim if are_too_few(earlier, fault_limit) and are_too_few_with(newest, kept, fault_limit) {
+    are_too_few(kept, fault_limit)
+  }
 }
 
 // Returns as many independent routes as there are.

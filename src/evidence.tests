@@ -1,4 +1,4 @@
-import ./samples { FewRelays, route_of }
+import ./samples { FewRelays, most_by_brute_force, route_of }
 
 fn sorted_relays(routes: [Route]) -> List<List<RelayId>> {
   routes.map(route => copy route.relays).sorted()
@@ -22,23 +22,6 @@ test "routes that share their first, a middle or their last relay don't count to
 test "a route that blocks two others is passed over" {
   routes = [Route([1, 2]), Route([1, 3, 4]), Route([5, 6, 2])]
   expect sorted_relays(most_independent(routes)) == [[1, 3, 4], [5, 6, 2]]
-}
-
-// The size of the largest subset in which no relay is on two routes, by trying every subset.
-fn most_by_brute_force(routes: [FewRelays]) -> Int {
-  var most = 0
-  for subset in 0..1 << routes.size {
-    var uses = [0; 9], size = 0
-    for at, relays in routes {
-      if ((subset >> at) & 1) == 0 { continue }
-      size += 1
-      for relay in Set.of(relays) { uses[relay] += 1 }
-    }
-
-    if uses.all(count => count <= 1) { most = max(most, size) }
-  }
-
-  most
 }
 
 type FewRoutes = List<FewRelays> where it.size <= 10

@@ -45,6 +45,9 @@ fn Route.is_detour_of(self, other: Route) -> Bool {
 // Adds `route` unless it's a detour of one that's kept, and drops its own detours. Returns whether
 // it was added.
 pub fn keep_if_useful(edit kept: List<Route>, route: Route) -> Bool {
+  claim result == not any earlier in old kept { is_within(earlier.relays, route.relays) }
+  claim result or identical(kept, old kept)
+
   // No route is made up, and none is dropped unless a kept one can take its place.
   claim every each in kept {
     identical(each, route) or any earlier in old kept { identical(earlier, each) }

@@ -1,5 +1,5 @@
 // The rules that one siren follows. It knows nothing of the network but how many relays there are.
-import ./evidence { are_among, is_sufficient }
+import ./evidence { are_among, are_too_few, has_stand_in, is_sufficient }
 import ./notice { Notice }
 import ./route { RelayId, Route, keep_if_useful }
 
@@ -18,12 +18,17 @@ pub type Siren {
   pub readonly id: RelayId,
   pub readonly area: Text,
   pub readonly fault_limit: Size,
-  relay_count: Size,
+  pub readonly relay_count: Size,
   pub readonly heard: Map<Notice, List<Route>> = Map(),
   pub readonly accepted: List<Acceptance> = [],
   pub readonly in_force: Notice? = none,
 }
   claim every acceptance in @accepted { is_sufficient(acceptance.evidence, @fault_limit) }
+
+  // It holds a notice back only while it has no direct copy, and too few independent routes.
+  claim every notice, routes in @heard {
+    @has_accepted(notice) or are_too_few(routes, @fault_limit)
+  }
 
   // The notice in force is the latest that was accepted for this area, in whatever order they came.
   claim if @in_force is some(latest) {
@@ -37,6 +42,13 @@ pub type Siren {
 
 pub fn Siren.new(id: RelayId, area: Str, fault_limit: Size, relay_count: Size) -> Siren {
   Siren { id, area, fault_limit, relay_count }
+}
+
+// Once it holds enough routes for a notice, or ones that can stand in for them, it has accepted it.
+pub proof fn enough_routes_convince(siren: Siren, notice: Notice, routes: List<Route>) {
+  require is_sufficient(routes, siren.fault_limit)
+  require every route in routes { siren.knows(notice, route.relays) }
+  claim siren.has_accepted(notice)
 }
 
 pub fn Siren.is_sounding(self) -> Bool {
@@ -58,6 +70,21 @@ pub spec fn Siren.has_cancelled(self, number: Int) -> Bool {
   }
 }
 
+pub spec fn Siren.has_accepted(self, notice: Notice) -> Bool {
+  any acceptance in @accepted { acceptance.notice == notice }
+}
+
+// It has a route for the notice that uses only these relays.
+pub spec fn Siren.knows(self, notice: Notice, relays: [RelayId]) -> Bool {
+  has_stand_in(@routes_for(notice), relays)
+}
+
+// A real copy could reach this siren with such a record.
+pub spec fn Siren.is_plausible(self, relays: [RelayId]) -> Bool {
+  relays.all_distinct(relay => relay)
+    and every relay in relays { relay != @id and relay < @relay_count }
+}
+
 pub spec fn Siren.routes_for(self, notice: Notice) -> [Route] { @heard.get(notice) else [] }
 
 pub fn Siren.acceptance_of(self, notice: Notice) -> read Acceptance? {
@@ -74,7 +101,8 @@ pub spec fn recorded(sender: Sender, message: Message) -> [RelayId] {
 
 // Takes in one copy, and returns the copy to pass on, unless it told this siren nothing new.
 pub fn Siren.hear(edit self, sender: Sender, message: Message, now: Duration) -> Message? {
-  claim @fault_limit == old @fault_limit and @area == old @area
+  claim @id == old @id and @area == old @area
+  claim @fault_limit == old @fault_limit and @relay_count == old @relay_count
 
   // Nothing that was accepted is forgotten, and no copy undoes a cancellation.
   claim every earlier in old @accepted {
@@ -100,6 +128,17 @@ pub fn Siren.hear(edit self, sender: Sender, message: Message, now: Duration) ->
         and are_among(acceptance.evidence, @routes_for(message.notice)))
   }
 
+  // It keeps and passes on exactly the plausible copies that it had no route as good as, whether or
+  // not it believes them, and it never loses the use of a route.
+  spec relays = recorded(sender, message)
+  claim (result is not none)
+    == (@is_plausible(relays) and not (old self).knows(message.notice, relays))
+  claim if @is_plausible(relays) { @knows(message.notice, relays) }
+  claim every notice, routes in old @heard {
+    every route in routes { @knows(notice, route.relays) }
+  }
+
+  claim if result is none { identical(self, old self) }
   claim if result is some(onward) {
     onward.notice == message.notice and onward.crossed == recorded(sender, message)
   }
@@ -107,11 +146,14 @@ pub fn Siren.hear(edit self, sender: Sender, message: Message, now: Duration) ->
   notice = message.notice
   route = try @route_of(sender, message)
   edit kept = @heard.get_or_insert(notice, [])
+  spec earlier_routes = kept
   if not keep_if_useful(edit kept, route) { return none }
 
   is_pending = not @accepted.any(acceptance => acceptance.notice == notice)
+  prove if is_pending { are_too_few(earlier_routes, @fault_limit) }
+  proof evidence.only_the_newest_can_complete(earlier_routes, kept, route, @fault_limit)
   if is_pending and evidence.completed_by(route, kept, @fault_limit) is some(found) {
-    effect = @effect_of(notice)
+    effect = effect_of(notice, @area, @in_force)
     @accepted.push(Acceptance { notice, at: now, evidence: found, effect })
     if effect is :sounded | :silenced { @in_force = notice }
   }
@@ -120,9 +162,9 @@ pub fn Siren.hear(edit self, sender: Sender, message: Message, now: Duration) ->
   Message { notice, crossed: route.relays }
 }
 
-fn Siren.effect_of(self, notice: Notice) -> Effect {
-  if notice.area != @area { return :other_area }
-  if @in_force is some(latest) and latest.supersedes(notice) { return :superseded }
+fn effect_of(notice: Notice, area: Str, in_force: Notice?) -> Effect {
+  if notice.area != area { return :other_area }
+  if in_force is some(latest) and latest.supersedes(notice) { return :superseded }
   match notice.kind {
     :warning => :sounded
     :cancellation => :silenced
@@ -131,6 +173,7 @@ fn Siren.effect_of(self, notice: Notice) -> Effect {
 
 // Returns none for a copy that has been here already, or whose record no real copy could have.
 fn Siren.route_of(self, sender: Sender, message: Message) -> Route? {
+  claim (result is not none) == @is_plausible(recorded(sender, message))
   claim if result is some(route) { route.relays == recorded(sender, message) }
 
   :relay(neighbor) = sender else return Route([])

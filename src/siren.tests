@@ -1,4 +1,4 @@
-import ./samples { cancellation, warning }
+import ./samples { FewRelays, cancellation, most_by_brute_force, warning }
 
 fn new_siren() -> Siren { Siren(0, "ridge", fault_limit: 1, relay_count: 9) }
 
@@ -66,6 +66,26 @@ test "a copy that has looped, or names a relay that doesn't exist, is ignored" {
   var siren = new_siren()
   expect siren.hear_along([each(0, 1, 9, 1 << 50), 2, 1], warning(1)) is none
   expect siren.heard.is_empty()
+}
+
+type SmallLimit = Int where 0 <= it <= 3
+type FewCopies = List<FewRelays> where it.size <= 10
+
+// The model remembers every copy, where the siren drops detours and searches only from the newest.
+test "it accepts as soon as any of the copies so far are enough" (
+  limit: SmallLimit,
+  copies: FewCopies,
+) {
+  var siren = Siren(0, "ridge", fault_limit: limit, relay_count: 9), plausible = List<FewRelays>()
+  for relays in copies {
+    is_plausible = not relays.has(0) and Set.of(relays).size == relays.size
+    is_news = not plausible.any(earlier => earlier.all(relay => relays.has(relay)))
+    if is_plausible { plausible.push(relays) }
+
+    onward = siren.hear_along(relays.map(relay => Size(relay)), warning(1))
+    expect (onward is not none) == (is_plausible and is_news)
+    expect siren.is_sounding() == (most_by_brute_force(plausible) > limit)
+  }
 }
 
 fn Siren.confirm(edit self, notice: Notice) {
