@@ -111,6 +111,27 @@ fn evidence_rows(plan: Scenario, siren: Siren, notice: Notice) -> List<List<Text
 }
 
 fn verdict_on(siren: Siren, notice: Notice) -> (Text, List<Route>) {
+  claim if siren.has_accepted(notice) {
+    any acceptance in siren.accepted {
+      acceptance.notice == notice
+        and result.0 == "accepted at {time.format_duration(acceptance.at)}"
+        and identical(result.1, acceptance.evidence)
+    }
+  }
+
+  // "Only 1 of 2 routes" is the most that it had, and the routes that are shown are such a set.
+  claim if not siren.has_accepted(notice) {
+    evidence.are_independent(result.1)
+      and evidence.are_among(result.1, siren.routes_for(notice))
+      and evidence.offer_at_most(siren.routes_for(notice), result.1.size)
+      and result.1.size <= siren.fault_limit
+      and if siren.heard.has(notice) {
+        result.0 == "only {result.1.size} of {siren.fault_limit + 1} routes"
+      } else {
+        result.0 == "never heard it"
+      }
+  }
+
   if siren.acceptance_of(notice) is some(acceptance) {
     return ("accepted at {time.format_duration(acceptance.at)}", acceptance.evidence)
   }

@@ -24,6 +24,7 @@ pub type Siren {
   pub readonly in_force: Notice? = none,
 }
   claim every acceptance in @accepted { is_sufficient(acceptance.evidence, @fault_limit) }
+  claim @accepted.all_distinct(acceptance => acceptance.notice)
 
   // It holds a notice back only while it has no direct copy, and too few independent routes.
   claim every notice, routes in @heard {
@@ -88,6 +89,11 @@ pub spec fn Siren.is_plausible(self, relays: [RelayId]) -> Bool {
 pub spec fn Siren.routes_for(self, notice: Notice) -> [Route] { @heard.get(notice) else [] }
 
 pub fn Siren.acceptance_of(self, notice: Notice) -> read Acceptance? {
+  claim (result is not none) == @has_accepted(notice)
+  claim if result is some(found) {
+    found.notice == notice and any acceptance in @accepted { identical(acceptance, found) }
+  }
+
   @accepted.first_where(acceptance => acceptance.notice == notice)
 }
 
@@ -121,11 +127,23 @@ pub fn Siren.hear(edit self, sender: Sender, message: Message, now: Duration) ->
     }
   }
 
-  // Only that notice can be accepted, and only on routes that it was heard along.
+  // Only that notice can be accepted, at this time, and only on routes that it was heard along.
   claim every acceptance in @accepted {
     (any earlier in old @accepted { identical(earlier, acceptance) })
       or (acceptance.notice == message.notice
+        and acceptance.at == now
         and are_among(acceptance.evidence, @routes_for(message.notice)))
+  }
+
+  // The horn changes only when a notice is accepted, and just as the acceptance records.
+  claim if @accepted.size == old @accepted.size {
+    @is_sounding() == (old self).is_sounding()
+  } else {
+    @accepted.last() is some(newest) and match newest.effect {
+      :sounded => @is_sounding()
+      :silenced => not @is_sounding()
+      :superseded | :other_area => @is_sounding() == (old self).is_sounding()
+    }
   }
 
   // It keeps and passes on exactly the plausible copies that it had no route as good as, whether or
