@@ -9,7 +9,7 @@ import ./siren { Message, Siren, recorded }
 
 // Returns the sirens as they end up. The seed decides how long each copy takes to arrive.
 pub fn run(plan: Scenario, seed: Int) -> List<Siren> {
-  claim result.size == plan.sites.size
+  claim are_as_declared(plan, result)
 
   // While faulty relays stay within the limit, no siren accepts a notice that was never issued.
   claim if plan.faulty.size <= plan.fault_limit {
@@ -37,12 +37,14 @@ pub fn run(plan: Scenario, seed: Int) -> List<Siren> {
   var sirens = List<Siren>()
   for id, site in plan.sites {
     invariant every siren in sirens { is_undeceived(plan, siren) }
+    invariant sirens.size == id and every at, siren in sirens { is_as_declared(plan, at, siren) }
 
     sirens.push(Siren(id, site.area, plan.fault_limit, plan.sites.size))
   }
 
   // This ends because a siren passes a notice on at most once for each set of relays.
   while air.next() is some(arrival) {
+    invariant are_as_declared(plan, sirens)
     invariant air_is_traceable(plan, air)
     invariant every siren in sirens { is_undeceived(plan, siren) }
 
@@ -56,6 +58,19 @@ pub fn run(plan: Scenario, seed: Int) -> List<Siren> {
   sirens
 }
 
+// Each place has the siren that the scenario declared there, and there are no others.
+pub spec fn are_as_declared(plan: Scenario, sirens: [Siren]) -> Bool {
+  sirens.size == plan.sites.size and every id, siren in sirens { is_as_declared(plan, id, siren) }
+}
+
+pub spec fn is_as_declared(plan: Scenario, id: Int, siren: Siren) -> Bool {
+  0 <= id < plan.sites.size
+    and siren.id == id
+    and siren.area == plan.sites[id].area
+    and siren.fault_limit == plan.fault_limit
+    and siren.relay_count == plan.sites.size
+}
+
 fn deliver(plan: ProofOnly<Scenario>, edit siren: Siren, arrival: Transmission) -> Message? {
   proved require is_undeceived(plan, siren)
   proved require is_traceable(
@@ -64,6 +79,8 @@ fn deliver(plan: ProofOnly<Scenario>, edit siren: Siren, arrival: Transmission) 
     recorded(arrival.sender, arrival.message),
   )
   claim is_undeceived(plan, siren)
+  claim siren.id == old siren.id and siren.area == old siren.area
+  claim siren.relay_count == old siren.relay_count
   claim if result is some(onward) { is_traceable(plan, onward.notice, onward.crossed) }
 
   onward = siren.hear(arrival.sender, arrival.message, arrival.arrives)

@@ -2,12 +2,15 @@
 import time
 import unicode
 import ./evidence
+import ./network { are_as_declared, is_as_declared }
 import ./notice { Notice }
 import ./route { Route }
 import ./scenario { Scenario, source_name }
 import ./siren { Acceptance, Siren }
 
 pub fn describe(plan: Scenario, sirens: [Siren]) -> Text {
+  proved require are_as_declared(plan, sirens)
+
   var sections: List<Text> = [
     heading(plan),
     section("Sirens", sirens.map(siren => summary_row(plan, siren))),
@@ -56,6 +59,12 @@ fn section(title: Str, rows: [List<Text>]) -> Text {
 }
 
 fn summary_row(plan: Scenario, siren: Siren) -> List<Text> {
+  proved require is_as_declared(plan, siren.id, siren)
+  claim result.size >= 3
+    and result[0] == plan.sites[siren.id].name
+    and result[1] == plan.sites[siren.id].area
+  claim (result[2] == "SOUNDING") == (siren.is_sounding() and not plan.faulty.has(siren.id))
+
   name = plan.sites[siren.id].name
   if plan.faulty.has(siren.id) { return [name, siren.area, "faulty"] }
 
