@@ -1,4 +1,6 @@
 // Runs a scenario: every siren follows its rules until no copy is left in the air.
+part proofs/safety
+
 import ./evidence
 import ./fault { Outgoing }
 import ./notice { Notice }
@@ -10,15 +12,39 @@ import ./siren { Message, Siren, recorded }
 // Returns the sirens as they end up. The seed decides how long each copy takes to arrive.
 pub fn run(plan: Scenario, seed: Int) -> List<Siren> {
   claim are_as_declared(plan, result)
+  claim none_is_fooled(plan, result)
 
-  // While faulty relays stay within the limit, no siren accepts a notice that was never issued.
-  claim if plan.faulty.size <= plan.fault_limit {
-    every siren in result {
-      every acceptance in siren.accepted {
-        any issue in plan.issues { issue.notice == acceptance.notice }
+  var network = Network(plan, seed)
+  for id, faults in plan.faulty {
+    for forged in fault.forgeries(faults, plan.source_neighbors) {
+      network.send_from_faulty(id, plan.sites[id].neighbors, forged)
+    }
+  }
+
+  // This ends because a siren passes a notice on at most once for each set of relays.
+  loop {
+    match network.step() {
+      :quiet => return network.sirens
+      :delivered => {}
+      :withheld(id, honest) => if fault.distort(plan.faulty[id], honest) is some(sent) {
+        network.send_from_faulty(id, plan.sites[id].neighbors, sent)
       }
     }
   }
+}
+
+// A run in progress. The source and the healthy relays act by themselves, and the caller speaks for
+// the faulty ones. The claims hold after any calls, so they cover whatever a faulty relay may do.
+pub type Network { pub readonly plan: Scenario, air: Air, pub readonly sirens: List<Siren> }
+  claim are_as_declared(@plan, @sirens)
+  claim none_is_fooled(@plan, @sirens)
+  claim lies_are_traceable(@plan, @air, @sirens)
+
+// `withheld` has the copy that a faulty relay would now pass on, if it were healthy.
+pub type Step = quiet | delivered | withheld(RelayId, Outgoing)
+
+pub fn Network.new(plan: Scenario, seed: Int) -> Network {
+  claim identical(result.plan, plan)
 
   var air = Air(seed)
   for issue in plan.issues {
@@ -28,47 +54,42 @@ pub fn run(plan: Scenario, seed: Int) -> List<Siren> {
     })
   }
 
-  for id, faults in plan.faulty {
-    for forged in fault.forgeries(faults, plan.source_neighbors) {
-      air.broadcast(forged.at, :relay(id), plan.sites[id].neighbors, forged.message)
-    }
-  }
-
   var sirens = List<Siren>()
   for id, site in plan.sites {
-    invariant every siren in sirens { is_undeceived(plan, siren) }
+    invariant every siren in sirens { siren.heard.is_empty() and siren.accepted.is_empty() }
     invariant sirens.size == id and every at, siren in sirens { is_as_declared(plan, at, siren) }
 
     sirens.push(Siren(id, site.area, plan.fault_limit, plan.sites.size))
   }
 
-  // This ends because a siren passes a notice on at most once for each set of relays.
-  while air.next() is some(arrival) {
-    invariant are_as_declared(plan, sirens)
-    invariant air_is_traceable(plan, air)
-    invariant every siren in sirens { is_undeceived(plan, siren) }
+  Network { plan, air, sirens }
+}
 
-    id = arrival.receiver
-    onward = deliver(proof_only(plan), edit sirens[id], arrival) else continue
-    var sent = Outgoing { at: arrival.arrives, message: onward }
-    if plan.faulty.get(id) is some(faults) { sent = fault.distort(faults, sent) else continue }
-    air.broadcast(sent.at, :relay(id), plan.sites[id].neighbors, sent.message)
+// A faulty relay may send anything, at any time and to any siren. It only can't hide who it is.
+pub fn Network.send_from_faulty(edit self, id: RelayId, receivers: [RelayId], sent: Outgoing) {
+  require @plan.faulty.has(id)
+  claim identical(@plan, old @plan)
+  claim every receiver in receivers {
+    any each in @air.in_flight() { each.receiver == receiver and each.message == sent.message }
   }
 
-  sirens
+  @air.broadcast(sent.at, :relay(id), receivers, sent.message)
 }
 
-// Each place has the siren that the scenario declared there, and there are no others.
-pub spec fn are_as_declared(plan: Scenario, sirens: [Siren]) -> Bool {
-  sirens.size == plan.sites.size and every id, siren in sirens { is_as_declared(plan, id, siren) }
-}
+// Delivers the copy that arrives next. A healthy siren passes it on if its rules say so.
+pub fn Network.step(edit self) -> Step {
+  claim identical(@plan, old @plan)
+  claim if result is :withheld(id, _) { @plan.faulty.has(id) }
 
-pub spec fn is_as_declared(plan: Scenario, id: Int, siren: Siren) -> Bool {
-  0 <= id < plan.sites.size
-    and siren.id == id
-    and siren.area == plan.sites[id].area
-    and siren.fault_limit == plan.fault_limit
-    and siren.relay_count == plan.sites.size
+  arrival = @air.next() else return :quiet
+  id = arrival.receiver
+  onward = deliver(proof_only(@plan), edit @sirens[id], arrival) else return :delivered
+  if @plan.faulty.has(id) {
+    return :withheld(id, Outgoing { at: @air.now, message: onward })
+  }
+
+  @air.broadcast(@air.now, :relay(id), @plan.sites[id].neighbors, onward)
+  :delivered
 }
 
 fn deliver(plan: ProofOnly<Scenario>, edit siren: Siren, arrival: Transmission) -> Message? {
@@ -96,35 +117,24 @@ fn deliver(plan: ProofOnly<Scenario>, edit siren: Siren, arrival: Transmission) 
   onward
 }
 
-// The heart of the proof: every record of a false notice names a faulty relay. That relay may have
-// written anything, but its neighbor added its name, and healthy relays take no name away.
-spec fn is_traceable(plan: Scenario, notice: Notice, relays: [RelayId]) -> Bool {
-  plan.is_issued(notice) or any relay in relays { plan.faulty.has(relay) }
+// Each place has the siren that the scenario declared there, and there are no others.
+pub spec fn are_as_declared(plan: Scenario, sirens: [Siren]) -> Bool {
+  sirens.size == plan.sites.size and every id, siren in sirens { is_as_declared(plan, id, siren) }
 }
 
-spec fn air_is_traceable(plan: Scenario, air: Air) -> Bool {
-  every each in air.in_flight() {
-    is_traceable(plan, each.message.notice, recorded(each.sender, each.message))
+pub spec fn is_as_declared(plan: Scenario, id: Int, siren: Siren) -> Bool {
+  0 <= id < plan.sites.size
+    and siren.id == id
+    and siren.area == plan.sites[id].area
+    and siren.fault_limit == plan.fault_limit
+    and siren.relay_count == plan.sites.size
+}
+
+// While faulty relays stay within the limit, no siren accepts a notice that was never issued.
+pub spec fn none_is_fooled(plan: Scenario, sirens: [Siren]) -> Bool {
+  plan.faulty.size > plan.fault_limit or every siren in sirens {
+    every acceptance in siren.accepted {
+      any issue in plan.issues { issue.notice == acceptance.notice }
+    }
   }
-}
-
-spec fn holds_traceable_routes(plan: Scenario, siren: Siren) -> Bool {
-  every notice, routes in siren.heard {
-    every route in routes { is_traceable(plan, notice, route.relays) }
-  }
-}
-
-spec fn is_undeceived(plan: Scenario, siren: Siren) -> Bool {
-  accepted_are_issued = every acceptance in siren.accepted { plan.is_issued(acceptance.notice) }
-  siren.fault_limit == plan.fault_limit
-    and holds_traceable_routes(plan, siren)
-    and (accepted_are_issued or not plan.is_within_limit())
-}
-
-proof fn evidence_cannot_be_forged(plan: Scenario, notice: Notice, routes: [Route]) {
-  require plan.is_within_limit(), evidence.is_sufficient(routes, plan.fault_limit)
-  require every route in routes { is_traceable(plan, notice, route.relays) }
-  claim plan.is_issued(notice)
-
-  evidence.one_route_is_healthy(routes, plan.fault_limit, plan.faulty.keys())
 }

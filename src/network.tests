@@ -114,10 +114,38 @@ fn random_attack(edit rng: random.Rng) -> Scenario {
   plan
 }
 
+const any_notice = [warning(1), cancellation(1), warning(9), cancellation(9)]
+
+// Sends a true or a false notice under any record, even an absurd one, to any sirens at any time.
+fn Network.send_anything(edit self, liar: RelayId, edit rng: random.Rng) {
+  everyone = List.filled_by(@sirens.size, index => Size(index))
+  crossed = List.filled_by(rng.below(4), _ => Size(rng.below(everyone.size + 1)))
+  @send_from_faulty(liar, rng.sample(everyone, rng.between(0, everyone.size)), Outgoing {
+    at: Duration.from_ms(rng.between(-1000, 4000)),
+    message: Message { notice: any_notice[rng.below(any_notice.size)], crossed },
+  })
+}
+
+// Runs the plan with faulty relays that aren't held to the faults that a scenario can list.
+fn run_with_free_liars(plan: Scenario, seed: Int) -> List<Siren> {
+  var rng = random.new(seed), network = Network(plan, seed)
+  for _ in 0..30 {
+    for liar, _ in plan.faulty { network.send_anything(liar, edit rng) }
+    _ = network.step()
+  }
+
+  while network.step() is not :quiet {}
+  network.sirens
+}
+
+fn run_either_way(plan: Scenario, seed: Int) -> List<Siren> {
+  if each(false, true) { run_with_free_liars(plan, seed) } else { run(plan, seed) }
+}
+
 test "under attack, no siren accepts a notice unless the source has already issued it" (seed: Int) {
   var rng = random.new(seed)
   plan = random_attack(edit rng)
-  for siren in run(plan, seed) {
+  for siren in run_either_way(plan, seed) {
     for acceptance in siren.accepted {
       expect plan.issues.any(
         issue => issue.notice == acceptance.notice and issue.at < acceptance.at
@@ -130,7 +158,7 @@ test "under attack, a siren with enough healthy routes still follows the source"
   var rng = random.new(seed)
   plan = random_attack(edit rng)
   is_cancelled = plan.issues.size == 2
-  for id, siren in run(plan, seed) {
+  for id, siren in run_either_way(plan, seed) {
     if not has_enough_routes(plan, id) { continue }
     expect plan.issues.all(issue => siren.acceptance_of(issue.notice) is not none)
     expect siren.is_sounding() == not is_cancelled
