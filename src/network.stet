@@ -83,38 +83,15 @@ pub fn Network.step(edit self) -> Step {
 
   arrival = @air.next() else return :quiet
   id = arrival.receiver
-  onward = deliver(proof_only(@plan), edit @sirens[id], arrival) else return :delivered
+  reply = @sirens[id].hear(arrival.sender, arrival.message, @air.now)
+  proof evidence_cannot_be_forged(@plan, @air.now, @sirens[id])
+  onward = reply else return :delivered
   if @plan.faulty.has(id) {
     return :withheld(id, Outgoing { at: @air.now, message: onward })
   }
 
   @air.broadcast(@air.now, :relay(id), @plan.sites[id].neighbors, onward)
   :delivered
-}
-
-fn deliver(plan: ProofOnly<Scenario>, edit siren: Siren, arrival: Transmission) -> Message? {
-  proved require is_undeceived(plan, siren)
-  proved require is_traceable(
-    plan,
-    arrival.message.notice,
-    recorded(arrival.sender, arrival.message),
-  )
-  claim is_undeceived(plan, siren)
-  claim siren.id == old siren.id and siren.area == old siren.area
-  claim siren.relay_count == old siren.relay_count
-  claim if result is some(onward) { is_traceable(plan, onward.notice, onward.crossed) }
-
-  onward = siren.hear(arrival.sender, arrival.message, arrival.arrives)
-  prove every acceptance in siren.accepted {
-    if plan.is_within_limit()
-        and evidence.are_among(acceptance.evidence, siren.routes_for(acceptance.notice)) {
-      plan.is_issued(acceptance.notice)
-    }
-  } by {
-    evidence_cannot_be_forged(plan, acceptance.notice, acceptance.evidence)
-  }
-
-  onward
 }
 
 // Each place has the siren that the scenario declared there, and there are no others.
@@ -130,11 +107,14 @@ pub spec fn is_as_declared(plan: Scenario, id: Int, siren: Siren) -> Bool {
     and siren.relay_count == plan.sites.size
 }
 
-// While faulty relays stay within the limit, no siren accepts a notice that was never issued.
+// While faulty relays stay within the limit, no siren accepts a notice unless the source has
+// already issued it.
 pub spec fn none_is_fooled(plan: Scenario, sirens: [Siren]) -> Bool {
   plan.faulty.size > plan.fault_limit or every siren in sirens {
     every acceptance in siren.accepted {
-      any issue in plan.issues { issue.notice == acceptance.notice }
+      any issue in plan.issues {
+        issue.notice == acceptance.notice and issue.at <= acceptance.at
+      }
     }
   }
 }

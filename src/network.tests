@@ -171,3 +171,10 @@ test "one liar more than the limit can fool a siren" {
   for id in 0..liars { plan.faulty[id] = [:forges(0s, warning(9))] }
   expect run(plan, 1)[3].is_sounding() == (liars == 3)
 }
+
+test "a liar that knows the warning in advance can't bring it forward" (seed: Int) {
+  var plan = scenario_file.parse("tolerate 1\narea ridge a b far\nlink source a b\nlink far a b")
+  plan.issues = [Scheduled { at: 1m, notice: warning(1) }]
+  plan.faulty[0] = [:forges(0s, warning(1))]
+  expect run(plan, seed)[2].accepted is [only] and only.at > 1m
+}
