@@ -1,18 +1,27 @@
 // Runs a scenario: every siren follows its rules until no copy is left in the air.
-part proofs/safety
+part proofs/delivery, proofs/safety
 
 import ./evidence
 import ./fault { Outgoing }
 import ./notice { Notice }
 import ./radio { Air, Transmission }
-import ./route { RelayId, Route }
-import ./scenario { Scenario }
-import ./siren { Message, Siren, recorded }
+import ./route { RelayId, Route, is_within }
+import ./scenario { Scenario, Scheduled }
+import ./siren { Message, Siren, enough_routes_convince, recorded }
 
 // Returns the sirens as they end up. The seed decides how long each copy takes to arrive.
 pub fn run(plan: Scenario, seed: Int) -> List<Siren> {
   claim are_as_declared(plan, result)
   claim none_is_fooled(plan, result)
+
+  // A siren with enough healthy routes accepts every notice, within a second for each hop.
+  claim every issue in plan.issues {
+    every id, siren in result {
+      every hops: Size {
+        if has_healthy_routes(plan, id, hops) { has_accepted_in_time(siren, issue, hops) }
+      }
+    }
+  }
 
   var network = Network(plan, seed)
   for id, faults in plan.faulty {
@@ -38,7 +47,9 @@ pub fn run(plan: Scenario, seed: Int) -> List<Siren> {
 pub type Network { pub readonly plan: Scenario, air: Air, pub readonly sirens: List<Siren> }
   claim are_as_declared(@plan, @sirens)
   claim none_is_fooled(@plan, @sirens)
+  claim none_is_overdue(@plan, @air, @sirens)
   claim lies_are_traceable(@plan, @air, @sirens)
+  claim notices_advance(@plan, @air, @sirens)
 
 // `withheld` has the copy that a faulty relay would now pass on, if it were healthy.
 pub type Step = quiet | delivered | withheld(RelayId, Outgoing)
@@ -47,7 +58,10 @@ pub fn Network.new(plan: Scenario, seed: Int) -> Network {
   claim identical(result.plan, plan)
 
   var air = Air(seed)
-  for issue in plan.issues {
+  for at, issue in plan.issues {
+    invariant air.now == 0s and air_is_traceable(plan, air)
+    invariant every earlier in plan.issues[..at] { has_left_the_source(plan, air, earlier) }
+
     air.broadcast(issue.at, :source, plan.source_neighbors, Message {
       notice: issue.notice,
       crossed: [],
@@ -62,6 +76,7 @@ pub fn Network.new(plan: Scenario, seed: Int) -> Network {
     sirens.push(Siren(id, site.area, plan.fault_limit, plan.sites.size))
   }
 
+  proof notices_set_out(plan, air, sirens)
   Network { plan, air, sirens }
 }
 
@@ -73,24 +88,35 @@ pub fn Network.send_from_faulty(edit self, id: RelayId, receivers: [RelayId], se
     any each in @air.in_flight() { each.receiver == receiver and each.message == sent.message }
   }
 
+  spec earlier_air = @air
   @air.broadcast(sent.at, :relay(id), receivers, sent.message)
+  proof more_copies_hold_nothing_up(@plan, earlier_air, @air, @sirens)
 }
 
 // Delivers the copy that arrives next. A healthy siren passes it on if its rules say so.
 pub fn Network.step(edit self) -> Step {
   claim identical(@plan, old @plan)
   claim if result is :withheld(id, _) { @plan.faulty.has(id) }
+  claim (result is :quiet) == (old @air.in_flight().size == 0)
+  claim if result is :quiet { @air.in_flight().size == 0 }
 
+  spec earlier_air = @air
+  spec earlier_sirens = @sirens
   arrival = @air.next() else return :quiet
   id = arrival.receiver
   reply = @sirens[id].hear(arrival.sender, arrival.message, @air.now)
   proof evidence_cannot_be_forged(@plan, @air.now, @sirens[id])
-  onward = reply else return :delivered
-  if @plan.faulty.has(id) {
+
+  is_faulty = @plan.faulty.has(id)
+  if reply is some(onward) and not is_faulty {
+    @air.broadcast(@air.now, :relay(id), @plan.sites[id].neighbors, onward)
+  }
+
+  proof delivery_advances_notices(@plan, earlier_air, earlier_sirens, arrival, @air, @sirens)
+  if reply is some(onward) and is_faulty {
     return :withheld(id, Outgoing { at: @air.now, message: onward })
   }
 
-  @air.broadcast(@air.now, :relay(id), @plan.sites[id].neighbors, onward)
   :delivered
 }
 
@@ -117,4 +143,67 @@ pub spec fn none_is_fooled(plan: Scenario, sirens: [Siren]) -> Bool {
       }
     }
   }
+}
+
+// The links lead from the source through these healthy relays to `target`, and visit none twice.
+pub spec fn is_healthy_route(plan: Scenario, relays: [RelayId], target: Int) -> Bool {
+  0 <= target < plan.sites.size
+    and relays.all_distinct(relay => relay)
+    and (every relay in relays {
+      relay < plan.sites.size and relay != target and not plan.faulty.has(relay)
+    })
+    and (every at, relay in relays { is_next_hop(plan, relays[..at], relay) })
+    and is_next_hop(plan, relays, target)
+}
+
+pub spec fn is_next_hop(plan: Scenario, crossed: [RelayId], next: Int) -> Bool {
+  neighbors = if crossed.last() is some(last) {
+    plan.sites.get(last)?.neighbors else []
+  } else {
+    plan.source_neighbors
+  }
+
+  any neighbor in neighbors { neighbor == next }
+}
+
+// The map gives `target` enough independent routes through healthy relays, of at most `hops` each.
+pub spec fn has_healthy_routes(plan: Scenario, target: Int, hops: Int) -> Bool {
+  any routes: List<Route> {
+    evidence.is_sufficient(routes, plan.fault_limit) and every route in routes {
+      route.relays.size < hops and is_healthy_route(plan, route.relays, target)
+    }
+  }
+}
+
+// A second for each hop, counted from the issue or the start of the run.
+pub spec fn is_in_time(time: Duration, issue: Scheduled, hops: Int) -> Bool {
+  time.micros() <= max(issue.at.micros(), 0) + hops * 1_000_000
+}
+
+pub spec fn has_accepted_in_time(siren: Siren, issue: Scheduled, hops: Int) -> Bool {
+  any acceptance in siren.accepted {
+    acceptance.notice == issue.notice and is_in_time(acceptance.at, issue, hops)
+  }
+}
+
+// A siren with enough healthy routes accepts in time. Until it has, the run can neither go quiet
+// nor pass that time, so a faulty relay gains nothing by never falling silent.
+spec fn none_is_overdue(plan: Scenario, air: Air, sirens: [Siren]) -> Bool {
+  every issue in plan.issues {
+    every id, siren in sirens {
+      every hops: Size {
+        if has_healthy_routes(plan, id, hops) {
+          if siren.has_accepted(issue.notice) {
+            has_accepted_in_time(siren, issue, hops)
+          } else {
+            has_copy_due(air, issue, hops)
+          }
+        }
+      }
+    }
+  }
+}
+
+spec fn has_copy_due(air: Air, issue: Scheduled, hops: Int) -> Bool {
+  any each in air.in_flight() { is_in_time(each.arrives, issue, hops) }
 }
