@@ -23,6 +23,28 @@ pub fn run(plan: Scenario, seed: Int) -> List<Siren> {
     }
   }
 
+  // The harms, within the limit: a horn that sounds where nobody was warned, and a well-linked one
+  // that ends silent during a fire or sounding after the all clear.
+  claim if plan.faulty.size <= plan.fault_limit {
+    every id, siren in result {
+      if siren.is_sounding() {
+        any issue in plan.issues {
+          issue.notice.kind == :warning and issue.notice.area == plan.sites[id].area
+        }
+      }
+    }
+  }
+
+  claim if plan.faulty.size <= plan.fault_limit {
+    every id, siren in result {
+      every hops: Size {
+        if has_healthy_routes(plan, id, hops) {
+          siren.is_sounding() == has_standing_warning(plan, plan.sites[id].area)
+        }
+      }
+    }
+  }
+
   var network = Network(plan, seed)
   for id, faults in plan.faulty {
     for forged in fault.forgeries(faults, plan.source_neighbors) {
@@ -145,6 +167,19 @@ pub spec fn none_is_fooled(plan: Scenario, sirens: [Siren]) -> Bool {
   }
 }
 
+// The source issues a warning for the area, and no cancellation with the same or a higher number.
+pub spec fn has_standing_warning(plan: Scenario, area: Str) -> Bool {
+  any warning in plan.issues {
+    warning.notice.kind == :warning
+      and warning.notice.area == area
+      and not any other in plan.issues {
+        other.notice.kind == :cancellation
+          and other.notice.area == area
+          and other.notice.number >= warning.notice.number
+      }
+  }
+}
+
 // The links lead from the source through these healthy relays to `target`, and visit none twice.
 pub spec fn is_healthy_route(plan: Scenario, relays: [RelayId], target: Int) -> Bool {
   0 <= target < plan.sites.size
@@ -173,6 +208,30 @@ pub spec fn has_healthy_routes(plan: Scenario, target: Int, hops: Int) -> Bool {
       route.relays.size < hops and is_healthy_route(plan, route.relays, target)
     }
   }
+}
+
+// That can be met: where one fault is tolerated, two healthy relays beside the source are enough.
+pub proof fn two_healthy_relays_are_enough(
+  plan: Scenario,
+  routes: List<Route>,
+  one: RelayId,
+  other: RelayId,
+  target: RelayId,
+) {
+  require plan.fault_limit == 1, one != other, target < plan.sites.size
+  require routes.size == 2, routes[0].relays == [one], routes[1].relays == [other]
+  require every relay in [one, other] {
+    relay < plan.sites.size
+      and relay != target
+      and not plan.faulty.has(relay)
+      and plan.source_neighbors.has(relay)
+      and plan.sites[relay].neighbors.has(target)
+  }
+
+  claim has_healthy_routes(plan, target, 2)
+
+  prove evidence.is_sufficient(routes, 1)
+  prove every route in routes { is_healthy_route(plan, route.relays, target) }
 }
 
 // A second for each hop, counted from the issue or the start of the run.
