@@ -1,28 +1,6 @@
 import random
-import ./samples { cancellation, warning }
-import ./scenario { Scheduled, Site }
+import ./samples { cancellation, random_attack, random_plan, warning }
 import ./scenario_file
-
-// Up to nine sirens, from barely linked to fully linked, and one warning.
-fn random_plan(edit rng: random.Rng) -> Scenario {
-  var plan = Scenario {
-    fault_limit: rng.below(4),
-    issues: [Scheduled { at: 0s, notice: warning(1) }],
-  }
-
-  density = rng.float()
-  for id in 0..rng.between(1, 9) {
-    plan.sites.push(Site { name: "s{id}", area: "ridge" })
-    if rng.chance(0.5) { plan.source_neighbors.push(id) }
-    for other in 0..id {
-      if not rng.chance(density) { continue }
-      plan.sites[id].neighbors.push(other)
-      plan.sites[other].neighbors.push(id)
-    }
-  }
-
-  plan
-}
 
 // Whether there's a way through healthy relays, without those that have a bit in `removed`.
 fn is_reachable(plan: Scenario, target: Int, removed: Int) -> Bool {
@@ -82,36 +60,6 @@ test "when a cancellation races its warning, either may win, and the siren ends 
   }
 
   expect 0 < overtaken < 50
-}
-
-// The lies are few, so that faulty relays often agree on one.
-const any_fault: List<fault.Fault> = [
-  :silent,
-  :garbles_text("Stay home"),
-  :garbles_area("valley"),
-  :garbles_number(9),
-  :garbles_kind(:cancellation),
-  :garbles_kind(:warning),
-  :hides_route,
-  :holds_warnings(1m),
-  :forges(0s, warning(9)),
-  :forges(0s, cancellation(9)),
-  :forges(0s, cancellation(1)),
-  :forges(1m, warning(1)),
-]
-
-// Makes as many relays faulty as the limit allows, and sometimes cancels the warning.
-fn random_attack(edit rng: random.Rng) -> Scenario {
-  var plan = random_plan(edit rng)
-  if rng.chance(0.5) {
-    plan.issues.push(Scheduled { at: 2s, notice: cancellation(1) })
-  }
-
-  for id in rng.sample(List.filled_by(plan.sites.size, index => Size(index)), plan.fault_limit) {
-    plan.faulty[id] = rng.sample(any_fault, rng.between(1, 4))
-  }
-
-  plan
 }
 
 const any_notice = [warning(1), cancellation(1), warning(9), cancellation(9)]

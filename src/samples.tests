@@ -1,6 +1,9 @@
 // Values that the tests of several modules use.
+import random
+import ./fault
 import ./notice { Notice }
 import ./route { Route }
+import ./scenario { Scenario, Scheduled, Site }
 
 pub fn warning(number: Int) -> Notice {
   Notice { kind: :warning, area: "ridge", number, text: "Leave now" }
@@ -31,4 +34,55 @@ pub fn most_by_brute_force(routes: [FewRelays]) -> Int {
   }
 
   most
+}
+
+// Up to nine sirens, from barely linked to fully linked, and one warning.
+pub fn random_plan(edit rng: random.Rng) -> Scenario {
+  var plan = Scenario {
+    fault_limit: rng.below(4),
+    issues: [Scheduled { at: 0s, notice: warning(1) }],
+  }
+
+  density = rng.float()
+  for id in 0..rng.between(1, 9) {
+    plan.sites.push(Site { name: "s{id}", area: "ridge" })
+    if rng.chance(0.5) { plan.source_neighbors.push(id) }
+    for other in 0..id {
+      if not rng.chance(density) { continue }
+      plan.sites[id].neighbors.push(other)
+      plan.sites[other].neighbors.push(id)
+    }
+  }
+
+  plan
+}
+
+// The lies are few, so that faulty relays often agree on one.
+const any_fault: List<fault.Fault> = [
+  :silent,
+  :garbles_text("Stay home"),
+  :garbles_area("valley"),
+  :garbles_number(9),
+  :garbles_kind(:cancellation),
+  :garbles_kind(:warning),
+  :hides_route,
+  :holds_warnings(1m),
+  :forges(0s, warning(9)),
+  :forges(0s, cancellation(9)),
+  :forges(0s, cancellation(1)),
+  :forges(1m, warning(1)),
+]
+
+// Makes as many relays faulty as the limit allows, and sometimes cancels the warning.
+pub fn random_attack(edit rng: random.Rng) -> Scenario {
+  var plan = random_plan(edit rng)
+  if rng.chance(0.5) {
+    plan.issues.push(Scheduled { at: 2s, notice: cancellation(1) })
+  }
+
+  for id in rng.sample(List.filled_by(plan.sites.size, index => Size(index)), plan.fault_limit) {
+    plan.faulty[id] = rng.sample(any_fault, rng.between(1, 4))
+  }
+
+  plan
 }

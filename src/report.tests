@@ -1,0 +1,129 @@
+// These tests read the reports of random runs, as a user would, and set them beside the sirens.
+import random
+import ./samples { random_attack }
+
+// Puts some sirens in a second area, and sometimes lowers the limit so that the liars exceed it.
+fn varied_attack(seed: Int) -> Scenario {
+  var rng = random.new(seed), plan = random_attack(edit rng)
+  for edit site in plan.sites {
+    if rng.chance(0.3) { site.area = "valley" }
+  }
+
+  if rng.chance(0.5) { plan.fault_limit = rng.below(plan.fault_limit + 1) }
+  plan
+}
+
+// The lines below the title, with single spaces between their words.
+fn lines_below(output: Str, title: Str) -> List<Text> {
+  var rows = List<Text>(), is_inside = false
+  for line in output.lines() {
+    if not line.starts_with(" ") {
+      is_inside = line == title
+    } else if is_inside {
+      rows.push(line.words().list().join(" "))
+    }
+  }
+
+  rows
+}
+
+fn is_genuine(plan: Scenario, notice: Notice) -> Bool {
+  plan.issues.any(issue => issue.notice == notice)
+}
+
+test "each siren's line says what it did about its own area's notices" (seed: Int) {
+  plan = varied_attack(seed)
+  sirens = network.run(plan, seed)
+  output = describe(plan, sirens)
+  expect output.contains("OVER THE LIMIT") == (plan.faulty.size > plan.fault_limit)
+
+  rows = lines_below(output, "Sirens")
+  expect rows.size == plan.sites.size
+  for id, site in plan.sites {
+    if plan.faulty.has(id) {
+      expect rows[id] == "{site.name} {site.area} faulty"
+      continue
+    }
+
+    own = sirens[id].accepted.filter(each => each.notice.area == site.area)
+    var events = List<Text>()
+    for at, Acceptance { notice, at: when, .. } in own {
+      verb = if own[..at].any(earlier => earlier.notice.supersedes(notice)) {
+        "ignored outdated"
+      } else if notice.kind == :warning {
+        "sounded"
+      } else {
+        "obeyed"
+      }
+
+      mark = if is_genuine(plan, notice) { "" } else { "FALSE " }
+      events.push("{verb} {mark}{notice.kind.name} {notice.number} at {time.format_duration(when)}")
+    }
+
+    for issue in plan.issues {
+      notice = issue.notice
+      if notice.area == site.area and not own.any(each => each.notice == notice) {
+        events.push("lacked routes for {notice.kind.name} {notice.number}")
+      }
+    }
+
+    state = if sirens[id].is_sounding() { "SOUNDING" } else { "quiet" }
+    expect rows[id] == "{site.name} {site.area} {state} {events.join(", ")}".trim_end()
+  }
+}
+
+fn expected_rows(plan: Scenario, id: Int, verdict: Str, routes: [Route]) -> List<Text> {
+  name = plan.sites[id].name
+  var rows = routes
+    .map(route => {
+      stops = route.relays.map(relay => {
+        if plan.faulty.has(relay) { "s{relay} (faulty) > " } else { "s{relay} > " }
+      })
+
+      "source > {stops.join("")}{name}"
+    })
+    .sorted()
+  rows[0] = "{name} {verdict} {rows[0]}"
+  rows
+}
+
+test "every notice that was issued or heard has a section, with each healthy siren's routes" (
+  seed: Int,
+) {
+  plan = varied_attack(seed)
+  sirens = network.run(plan, seed)
+  output = describe(plan, sirens)
+
+  var notices = Set.of(plan.issues.map(issue => copy issue.notice))
+  for id, siren in sirens {
+    if not plan.faulty.has(id) { notices.extend(siren.heard.keys()) }
+  }
+
+  expect output.count("Issued at ") == plan.issues.size
+  expect output.count("Never issued: ") == notices.size - plan.issues.size
+  for notice in notices {
+    var rows = List<Text>()
+    for id, siren in sirens {
+      if plan.faulty.has(id) { continue }
+      if siren.accepted.first_where(each => each.notice == notice) is some(acceptance) {
+        verdict = "accepted at {time.format_duration(acceptance.at)}"
+        rows.append(expected_rows(plan, id, verdict, acceptance.evidence))
+      } else if siren.heard.get(notice) is some(kept) {
+        best = evidence.most_independent(kept)
+        rows.append(
+          expected_rows(plan, id, "only {best.size} of {plan.fault_limit + 1} routes", best)
+        )
+      } else if is_genuine(plan, notice) {
+        rows.push("s{id} never heard it")
+      }
+    }
+
+    origin = match plan.issues.first_where(issue => issue.notice == notice) {
+      some(issue) => "Issued at {time.format_duration(issue.at)}"
+      none => "Never issued"
+    }
+
+    title = "{origin}: {notice.kind.name} {notice.number} for {notice.area}, \"{notice.text}\""
+    expect lines_below(output, title) == rows
+  }
+}
