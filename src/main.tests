@@ -90,6 +90,11 @@ test "a mistake in the scenario exits with 1, and one on the command line with 2
       stderr: "sirens: line 2: no siren named 'elm' is declared above\n",
     }
 
+    expect run_command("", input: "area ridge ash") == CommandResult {
+      exit_code: 1,
+      stderr: "sirens: no fault limit is stated, so add a line such as 'tolerate 1'\n",
+    }
+
     write_file("binary", [u8(0xff)])
     expect run_command("binary")
       == CommandResult { exit_code: 1, stderr: "sirens: the scenario isn't UTF-8 text\n" }

@@ -1,4 +1,5 @@
-import ./samples { cancellation, warning }
+import random
+import ./samples { cancellation, random_attack, warning }
 
 const sample = """
   tolerate 1  # a comment
@@ -53,6 +54,9 @@ test "a mistake is refused with its line" {
 }
 
 test "a number has to be whole and in range" {
+  expect problem_with("at 0s warning ridge {each(0, Int.max_value())} Go") is none
+  expect parse("tolerate {Int.max_value()}") fails Mistake { problem: :bad_number(_), .. }
+
   word = each("-1", "1.5", "two", "9223372036854775808")
   expect problem_with("at 0s warning ridge {word} Go") == :bad_number(word)
   expect parse("tolerate {word}") fails Mistake { problem: :bad_number(_), .. }
@@ -92,6 +96,55 @@ test "each kind of fault is read, and a relay with several counts once" {
     :holds_warnings(2m),
   ]
   expect plan.faulty[2] == [:silent, :forges(5s, warning(9))]
+}
+
+fn scheduled_text(at: Duration, notice: Notice) -> Text {
+  "at {at.ms()}ms {notice.kind.name} {notice.area} {notice.number} '{notice.text}'"
+}
+
+fn fault_text(fault: Fault) -> Text {
+  match fault {
+    :silent => "silent"
+    :garbles_text(text) => "garbles text '{text}'"
+    :garbles_area(area) => "garbles area {area}"
+    :garbles_number(number) => "garbles number {number}"
+    :garbles_kind(kind) => "garbles kind {kind.name}"
+    :hides_route => "hides route"
+    :holds_warnings(delay) => "holds warnings {delay.ms()}ms"
+    :forges(at, notice) => "forges {scheduled_text(at, notice)}"
+  }
+}
+
+// The proofs are about the Scenario, so they're only of use if it's the one that was written.
+test "a scenario reads back as written, whichever end names a link, and however often" (seed: Int) {
+  var rng = random.new(seed), plan = random_attack(edit rng)
+  var lines: List<Text> = ["tolerate {plan.fault_limit}"], links = List<(Text, Text)>()
+  for id, edit site in plan.sites {
+    if id > 0 and rng.chance(0.3) { site.area = "valley" }
+    lines.push("area {site.area} {site.name}")
+    if plan.source_neighbors.has(id) { links.push(("source", site.name)) }
+    for other in site.neighbors.filter(neighbor => neighbor < id) {
+      links.push((site.name, "s{other}"))
+    }
+  }
+
+  for (one, other) in links {
+    for _ in 0..rng.between(1, 2) {
+      lines.push(if rng.chance(0.5) { "link {one} {other}" } else { "link {other} {one}" })
+    }
+  }
+
+  for issue in plan.issues { lines.push(scheduled_text(issue.at, issue.notice)) }
+  for id, faults in plan.faulty {
+    for fault in faults { lines.push("faulty s{id} {fault_text(fault)}") }
+  }
+
+  expect parse(lines.join("\n")) == plan
+}
+
+test "a number may be used again in another area, but not for the same kind in the same one" {
+  expect problem_with("at 2m warning 'Long Valley' 1 Go") is none
+  expect problem_with("at 2m cancellation ridge 1 Again") == :number_reused
 }
 
 test "a fault has to be a known one, of a known siren" {

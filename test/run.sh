@@ -18,3 +18,11 @@ code=0
 "$PROGRAM" missing 2> err || code=$?
 test "$code" = 2
 grep -q 'no such file or folder' err
+
+# A report that can't be written isn't taken for a success.
+if [ -c /dev/full ]; then
+  code=0
+  "$PROGRAM" scenario > /dev/full 2> err || code=$?
+  test "$code" = 3
+  grep -q 'the report is incomplete' err
+fi
