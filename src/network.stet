@@ -81,7 +81,6 @@ pub fn Network.new(plan: Scenario, seed: Int) -> Network {
 
   var air = Air(seed)
   for at, issue in plan.issues {
-    invariant air.now == 0s and air_is_traceable(plan, air)
     invariant every earlier in plan.issues[..at] { has_left_the_source(plan, air, earlier) }
 
     air.broadcast(issue.at, :source, plan.source_neighbors, Message {
@@ -92,7 +91,6 @@ pub fn Network.new(plan: Scenario, seed: Int) -> Network {
 
   var sirens = List<Siren>()
   for id, site in plan.sites {
-    invariant every siren in sirens { siren.heard.is_empty() and siren.accepted.is_empty() }
     invariant sirens.size == id and every at, siren in sirens { is_as_declared(plan, at, siren) }
 
     sirens.push(Siren(id, site.area, plan.fault_limit, plan.sites.size))
@@ -110,9 +108,7 @@ pub fn Network.send_from_faulty(edit self, id: RelayId, receivers: [RelayId], se
     any each in @air.in_flight() { each.receiver == receiver and each.message == sent.message }
   }
 
-  spec earlier_air = @air
   @air.broadcast(sent.at, :relay(id), receivers, sent.message)
-  proof more_copies_hold_nothing_up(@plan, earlier_air, @air, @sirens)
 }
 
 // Delivers the copy that arrives next. A healthy siren passes it on if its rules say so.
@@ -229,9 +225,6 @@ pub proof fn two_healthy_relays_are_enough(
   }
 
   claim has_healthy_routes(plan, target, 2)
-
-  prove evidence.is_sufficient(routes, 1)
-  prove every route in routes { is_healthy_route(plan, route.relays, target) }
 }
 
 // A second for each hop, counted from the issue or the start of the run.

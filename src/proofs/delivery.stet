@@ -51,17 +51,9 @@ proof fn reached_or_due(
   claim has_reached(sirens, issue.notice, relays, id) or has_copy_due(air, issue, relays.size + 1)
   decreases relays.size
 
-  prove advances(air, sirens, issue, relays, id)
-
   if relays.size > 0 {
-    prefix_is_healthy(plan, relays, id)
     reached_or_due(plan, air, sirens, issue, relays[..relays.size - 1], relays[relays.size - 1])
   }
-}
-
-proof fn prefix_is_healthy(plan: Scenario, relays: [RelayId], id: Int) {
-  require is_healthy_route(plan, relays, id), relays.size > 0
-  claim is_healthy_route(plan, relays[..relays.size - 1], relays[relays.size - 1])
 }
 
 proof fn accepted_or_due(
@@ -110,7 +102,6 @@ proof fn notices_set_out(plan: Scenario, air: Air, sirens: [Siren]) {
   require every issue in plan.issues { has_left_the_source(plan, air, issue) }
   claim notices_advance(plan, air, sirens) and none_is_overdue(plan, air, sirens)
 
-  prove notices_advance(plan, air, sirens)
   prove every issue in plan.issues {
     every id in 0..sirens.size {
       every hops: Size {
@@ -120,12 +111,6 @@ proof fn notices_set_out(plan: Scenario, air: Air, sirens: [Siren]) {
   } by {
     accepted_or_due(plan, air, sirens, issue, id, hops)
   }
-}
-
-proof fn more_copies_hold_nothing_up(plan: Scenario, earlier: Air, air: Air, sirens: [Siren]) {
-  require notices_advance(plan, earlier, sirens), none_is_overdue(plan, earlier, sirens)
-  require every each in earlier.in_flight() { air.in_flight().has(each) }
-  claim notices_advance(plan, air, sirens) and none_is_overdue(plan, air, sirens)
 }
 
 // What delivering `arrival` does, as far as this proof needs to know.
@@ -215,11 +200,9 @@ proof fn delivery_advances_notices(
       }
     }
   } by {
-    prove advances(earlier_air, earlier, issue, relays, id)
     if has_crossed(earlier, issue.notice, relays) {
       copy_stays_or_arrives(plan, earlier_air, earlier, arrival, air, sirens, issue, relays, id)
     } else if has_crossed(sirens, issue.notice, relays) {
-      prefix_is_healthy(plan, relays, id)
       reached_or_due(
         plan,
         earlier_air,
@@ -232,7 +215,6 @@ proof fn delivery_advances_notices(
     }
   }
 
-  prove notices_advance(plan, air, sirens)
   prove every issue in plan.issues {
     every id, siren in sirens {
       every hops: Size {

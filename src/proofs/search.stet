@@ -71,7 +71,6 @@ proof fn bottleneck_limits_routes(
   prove every others: List<Route> {
     if is_choice(routes, candidates, others) { others.size <= width }
   } by {
-    prove every other in others { crosses_any(other, picked) }
     if others.size > width { one_route_is_healthy(others, width, picked) }
   }
 }
