@@ -38,6 +38,7 @@ spec fn brings(each: Transmission, issue: Scheduled, relays: [RelayId], siren: S
     and siren.is_plausible(recorded(each.sender, each.message))
 }
 
+// Walk back along the route to the last relay that has the notice. Its copy is in the air.
 proof fn reached_or_due(
   plan: Scenario,
   air: Air,
@@ -96,6 +97,7 @@ spec fn has_left_the_source(plan: Scenario, air: Air, issue: Scheduled) -> Bool 
   }
 }
 
+// The start of a run, when the source's copies are the only ones.
 proof fn notices_set_out(plan: Scenario, air: Air, sirens: [Siren]) {
   require are_as_declared(plan, sirens)
   require every siren in sirens { siren.heard.is_empty() and siren.accepted.is_empty() }
@@ -181,6 +183,8 @@ spec fn is_passed_on(
   }
 }
 
+// One step of a run. For each healthy route, its last relay either had the notice already, or has
+// just got it and passed it on, or still lacks it.
 proof fn delivery_advances_notices(
   plan: Scenario,
   earlier_air: Air,
@@ -245,6 +249,8 @@ proof fn copy_stays_or_arrives(
   claim advances(air, sirens, issue, relays, id)
 }
 
+// The next siren can't refuse the copy, since its record has only relays from before it on the
+// route.
 proof fn news_is_passed_on(
   plan: Scenario,
   earlier_air: Air,

@@ -52,12 +52,14 @@ proof fn only_compatible_routes_help(
   }
 }
 
+// A choice either uses the first candidate or comes from the rest.
 proof fn first_is_no_help(routes: [Route], candidates: [Size], count: Int) {
   require candidates.size > 0, candidates[0] < routes.size
   require falls_short_with(routes[candidates[0]], routes, candidates[1..], count)
   claim if falls_short(routes, candidates[1..], count) { falls_short(routes, candidates, count) }
 }
 
+// Independent routes would need a picked relay each, just as false ones need a faulty relay each.
 proof fn bottleneck_limits_routes(
   routes: [Route],
   candidates: [Size],
