@@ -11,8 +11,8 @@
 ## Rules that must always hold
 A *notice* is a warning or a cancellation.
 
-1. While faulty relays stay within the stated limit, no healthy siren accepts a notice that the
-   source never issued.
+1. While faulty relays stay within the stated limit, no healthy siren accepts a notice unless the
+   source has already issued it.
 2. A siren accepts a notice only from the source itself, or along more routes than the limit, no two
    of which share a relay.
 3. Copies count together only if their text, area and number match exactly, and a warning never
@@ -20,7 +20,9 @@ A *notice* is a warning or a cancellation.
 4. An accepted cancellation can't be undone by the earlier warning.
 5. A siren sounds exactly when the latest notice that it has accepted for its own area is a warning.
 6. A siren that has enough independent routes through healthy relays accepts every notice that the
-   source issues, whatever the faulty relays do.
+   source issues, within a second for each hop, whatever the faulty relays do.
+7. When the report says that a siren had only so many routes, that's the most independent ones that
+   it had.
 
 ## Other rules
 - Every siren relays every notice, including outdated ones and those for other areas.
@@ -33,6 +35,7 @@ A *notice* is a warning or a cancellation.
   the last cancellation, or sirens ignore it as outdated.
 - A siren that can't confirm a cancellation keeps sounding.
 - A scenario may have more faulty relays than its limit. The report then says so, and marks as FALSE
-  any notice that a siren acted on though it was never issued.
+  any notice that a siren acted on though it was never issued. A forgery that the source later
+  issues word for word isn't marked, and only the two times show that the siren acted early.
 - The report doesn't say whether a faulty siren sounded. It shows routes as they were recorded, so
   the part before a faulty relay may be a lie. Sirens themselves don't know which relays are faulty.

@@ -76,21 +76,50 @@ It's meant for small networks, since the routes worth keeping grow exponentially
 three minutes. A chain of 1,000 takes under a second.
 
 ## What's proved and what's tested
-Proved, for every network, seed and mix of the faults above:
-- While faulty relays stay within the limit, no healthy siren accepts a notice that the source never
-  issued.
+Proved of every network and seed, even if faulty relays send any message, with any route, to any
+siren at any time ([src/network.stet](src/network.stet)):
+- While faulty relays stay within the limit, no healthy siren accepts a notice unless the source has
+  already issued it.
+- However many are faulty, a siren that's linked to the source, or has limit + 1 independent routes
+  through healthy relays, accepts every notice before the air goes quiet. It takes at most a second
+  for each hop of the longest of those routes.
+- Each siren is the one that the scenario declared at its place, with that area and the stated limit.
 
-Proved of one siren, whatever it's sent:
+Proved of a finished run, with the faults above and within the limit:
+- No siren is left sounding in an area for which the source issued no warning.
+- A siren with such routes is left sounding exactly when the source issued a warning for its area,
+  and no cancellation for that area with the same or a higher number.
+
+Proved of one siren, whatever it's sent ([src/siren.stet](src/siren.stet)):
 - It accepts a notice only from the source itself, or on more routes than the limit, no two of which
-  share a relay.
+  share a relay. It accepts as soon as it holds such routes, and only once.
+- It ignores a copy whose route names itself, a relay twice, or a relay that doesn't exist. It keeps
+  any other and hands it on unaltered, with the sender added, unless it has a route that uses only
+  relays that this one does. It drops a route only for one that can take its place.
 - A copy counts only toward the notice with exactly its kind, area, number and text.
 - It's sounding exactly when it has accepted a warning for its area, and no cancellation for that
   area with the same or a higher number. It forgets nothing that it has accepted, so the earlier
   warning can't undo a cancellation.
 
+Proved of the report's cells, before they're laid out ([src/report.stet](src/report.stet)):
+- A siren's row has its declared name and area, and says SOUNDING exactly when it's healthy and
+  sounding.
+- "Accepted at" has the time and the routes of that acceptance. In "only 1 of 2 routes", the 1 is the
+  most independent routes that the siren had, and it's too few.
+
+Where the proofs stop:
+- They take the source to be honest, and the radio to be the simulated one. That is proved to name
+  each copy's true sender, to lose none, and to take from 100 ms to 1 s for a hop.
+- They begin with the scenario once it has been read, and say nothing of a run that panics or never
+  ends. They rely on the claims of Stet's own libraries.
+
 Only tested:
-- That a siren with enough healthy routes does accept, whatever the faulty relays do. Random networks
-  are compared with a model that tries every way of cutting the siren off, and the search for routes
-  with one that tries every subset.
-- That a run ends, and does so without a panic. Indexes and arithmetic are checked as it runs.
-- Reading the scenario, and all that the report prints.
+- That a siren without enough routes stays quiet in a network with no faults, and that its evidence
+  follows real links. Random networks are compared with a model that tries every way of cutting the
+  siren off.
+- That a run ends, and does so without a panic.
+- That each listed fault does what the table says.
+- Reading the scenario, the rest of the report, and the exit codes. Random scenarios are written out
+  and read back, and the reports of random runs are checked row by row.
+
+Checked at run time: indexes, arithmetic, and that only a faulty relay is made to misbehave.
