@@ -1,6 +1,7 @@
 // These tests read the reports of random runs, as a user would, and set them beside the sirens.
 import random
 import ./samples { random_attack }
+import ./scenario_file
 
 // Puts some sirens in a second area, and sometimes lowers the limit so that the liars exceed it.
 fn varied_attack(seed: Int) -> Scenario {
@@ -126,4 +127,20 @@ test "every notice that was issued or heard has a section, with each healthy sir
     title = "{origin}: {notice.kind.name} {notice.number} for {notice.area}, \"{notice.text}\""
     expect lines_below(output, title) == rows
   }
+}
+
+test "a siren that's silenced by a forgery is marked, though the source later says the same" {
+  plan = scenario_file.parse("""
+    tolerate 1
+    area ridge a b far
+    link source a b
+    link far a b
+    at 0s warning ridge 1 "Leave now"
+    at 1h cancellation ridge 1 "All clear"
+    faulty a forges at 5s cancellation ridge 1 "All clear"
+    faulty b forges at 5s cancellation ridge 1 "All clear"
+    """)
+  rows = lines_below(describe(plan, network.run(plan, 1)), "Sirens")
+  expect rows[2].contains("quiet sounded warning 1 at ")
+  expect rows[2].contains(", obeyed FALSE cancellation 1 at 5.")
 }
