@@ -1,6 +1,7 @@
 // These tests read the reports of random runs, as a user would, and set them beside the sirens.
 import random
-import ./samples { random_attack }
+import ./samples { cancellation, random_attack, random_plan, warning }
+import ./scenario { Scheduled }
 import ./scenario_file
 
 // Puts some sirens in a second area, and sometimes lowers the limit so that the liars exceed it.
@@ -57,7 +58,8 @@ test "each siren's line says what it did about its own area's notices" (seed: In
         "obeyed"
       }
 
-      mark = if is_genuine(plan, notice) { "" } else { "FALSE " }
+      was_issued = plan.issues.any(issue => issue.notice == notice and issue.at <= when)
+      mark = if was_issued { "" } else { "FALSE " }
       events.push("{verb} {mark}{notice.kind.name} {notice.number} at {time.format_duration(when)}")
     }
 
@@ -143,4 +145,33 @@ test "a siren that's silenced by a forgery is marked, though the source later sa
   rows = lines_below(describe(plan, network.run(plan, 1)), "Sirens")
   expect rows[2].contains("quiet sounded warning 1 at ")
   expect rows[2].contains(", obeyed FALSE cancellation 1 at 5.")
+}
+
+// Every liar forges what the source may also say, sooner or later, and no fault is tolerated.
+fn echoing_attack(seed: Int) -> Scenario {
+  var rng = random.new(seed)
+  var plan = Scenario { ..random_plan(edit rng), fault_limit: 0, issues: [] }
+  for notice in [warning(1), cancellation(1), warning(2), cancellation(2)] {
+    if rng.chance(0.7) {
+      plan.issues.push(Scheduled { at: rng.below(5) * 1s, notice })
+    }
+
+    liar = Size(rng.below(plan.sites.size))
+    plan.faulty.get_or_insert(liar, []).push(:forges(rng.below(5) * 1s, notice))
+  }
+
+  plan
+}
+
+test "a siren's line says FALSE for exactly what the source hadn't said by then" (seed: Int) {
+  plan = echoing_attack(seed)
+  for row in lines_below(describe(plan, network.run(plan, seed)), "Sirens") {
+    for event in row.split(',') {
+      (deed, some(printed_time)) = event.cut_text(" at ") else continue
+      when = time.parse_duration(printed_time) else panic("an event ends with its time")
+      said = plan.issues.filter(issue => issue.at <= when).map(issue => copy issue.notice)
+      expect deed.contains("FALSE")
+        == not said.any(notice => deed.ends_with("{notice.kind.name} {notice.number}"))
+    }
+  }
 }
