@@ -35,7 +35,7 @@ A *notice* is a warning or a cancellation.
   the last cancellation, or sirens ignore it as outdated.
 - A siren that can't confirm a cancellation keeps sounding.
 - A scenario may have more faulty relays than its limit. The report then says so, and marks as FALSE
-  any notice that a siren acted on though it was never issued. A forgery that the source later
-  issues word for word isn't marked, and only the two times show that the siren acted early.
+  any notice in a siren's line that the source hadn't issued when the siren accepted it, even if the
+  source later issues it word for word.
 - The report doesn't say whether a faulty siren sounded. It shows routes as they were recorded, so
   the part before a faulty relay may be a lie. Sirens themselves don't know which relays are faulty.

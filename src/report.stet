@@ -82,7 +82,8 @@ fn summary_row(plan: Scenario, siren: Siren) -> List<Text> {
 
 fn event_text(plan: Scenario, acceptance: Acceptance) -> Text? {
   notice = acceptance.notice
-  cause = if plan.is_issued(notice) { label(notice) } else { "FALSE {label(notice)}" }
+  was_issued = plan.issues.any(issue => issue.notice == notice and issue.at <= acceptance.at)
+  cause = if was_issued { label(notice) } else { "FALSE {label(notice)}" }
   at = time.format_duration(acceptance.at)
   match acceptance.effect {
     :sounded => "sounded {cause} at {at}"
