@@ -28,3 +28,17 @@ check() {
 check 3 5     # 35 sirens, with thousands of routes to each of the farthest
 check 6 3     # 39 sirens, which need seven routes each
 check 0 1000  # one long chain
+
+# A mesh of 30 in which the source has ten links, one too few for any distant siren. Seeing that
+# mustn't take a try of every combination of routes.
+awk 'BEGIN {
+  print "tolerate 10"
+  for (id = 0; id < 30; id++) print "area ridge s" id
+  for (id = 0; id < 30; id++)
+    for (step = 1; step < 10; step += 2) print "link s" id, "s" (id + step) % 30
+  for (id = 0; id < 20; id += 2) print "link source s" id
+  print "at 0s warning ridge 1 Leave"
+}' > mesh
+timeout 30 "$PROGRAM" mesh > out
+test "$(grep -c SOUNDING out)" = 10
+test "$(grep -c 'only 10 of 11 routes' out)" = 20
