@@ -1,3 +1,4 @@
+import random
 import ./samples { FewRelays, most_by_brute_force, route_of }
 
 fn sorted_relays(routes: [Route]) -> List<List<RelayId>> {
@@ -37,4 +38,20 @@ test "many routes through too few relays are ruled out without trying every comb
   }
 
   expect most_independent(routes).size == 12
+}
+
+// The links are few at one end of the routes, and the relays that are crossed most are elsewhere.
+test "too few links at the source or at the siren are always seen as a bottleneck" (seed: Int) {
+  var rng = random.new(seed), routes = List<Route>()
+  links = rng.between(1, 10)
+  is_at_source = each(true, false)
+  mesh = List.filled_by(12, index => Size(links + index))
+  for _ in 0..rng.between(1, 200) {
+    var relays = rng.sample(mesh, rng.between(0, 5))
+    relays.push(Size(rng.below(links)))
+    if is_at_source { relays.reverse() }
+    routes.push(Route(relays))
+  }
+
+  expect have_bottleneck(routes, every_index(routes), links)
 }
