@@ -172,9 +172,12 @@ fn extend(first: Route, routes: [Route], candidates: [Size], more: Size) -> List
 
 // Returns true if it finds `width` relays such that every candidate crosses one of them, in which
 // case at most `width` are independent. False notices always have such a bottleneck, and finding
-// it saves trying every combination of their routes. It picks greedily, and a miss only costs time.
+// it saves trying every combination of their routes. Away from the routes' ends it picks greedily,
+// and a miss only costs time.
 fn have_bottleneck(routes: [Route], candidates: [Size], width: Size) -> Bool {
   claim if result { falls_short(routes, candidates, width + 1) }
+
+  if have_few_ends(routes, candidates, width) { return true }
 
   var open = copy candidates
   spec var picked = List<RelayId>()
@@ -196,4 +199,29 @@ fn have_bottleneck(routes: [Route], candidates: [Size], width: Size) -> Bool {
 
   proof if open.is_empty() { bottleneck_limits_routes(routes, candidates, picked, width) }
   open.is_empty()
+}
+
+// The candidates all leave the source, or all reach the siren, by at most `width` relays.
+fn have_few_ends(routes: [Route], candidates: [Size], width: Size) -> Bool {
+  claim if result { falls_short(routes, candidates, width + 1) }
+
+  var firsts = List<RelayId>(), lasts = List<RelayId>()
+  for at, index in candidates {
+    invariant firsts.size <= width or lasts.size <= width
+    invariant every earlier in candidates[..at] {
+      earlier < routes.size
+        and crosses_any(routes[earlier], firsts)
+        and crosses_any(routes[earlier], lasts)
+    }
+
+    relays = routes[index].relays
+    if relays.is_empty() { return false }
+    firsts.push_unique(relays[0])
+    lasts.push_unique(relays[relays.size - 1])
+    if firsts.size > width and lasts.size > width { return false }
+  }
+
+  proof if firsts.size <= width { bottleneck_limits_routes(routes, candidates, firsts, width) }
+  proof if lasts.size <= width { bottleneck_limits_routes(routes, candidates, lasts, width) }
+  true
 }
