@@ -126,3 +126,18 @@ test "a liar that knows the warning in advance can't bring it forward" (seed: In
   plan.faulty[0] = [:forges(0s, warning(1))]
   expect run(plan, seed)[2].accepted is [only] and only.at > 1m
 }
+
+test "all of a relay's faults reach each of its neighbors, and no siren that it isn't linked to" {
+  var plan = scenario_file.parse("tolerate 1\narea ridge liar a b c apart\nlink liar source a b c")
+  plan.issues = [Scheduled { at: 0s, notice: warning(1) }]
+  plan.faulty[0] = [
+    :garbles_text("Stay home"),
+    :garbles_number(7),
+    :forges(0s, warning(8)),
+    :forges(0s, cancellation(9)),
+  ]
+  lies = Set.of([Notice { ..warning(7), text: "Stay home" }, warning(8), cancellation(9)])
+  sirens = run(plan, 1)
+  for id in 1..=3 { expect Set.of(sirens[id].heard.keys()) == lies }
+  expect sirens[4].heard.is_empty()
+}

@@ -175,3 +175,23 @@ test "a siren's line says FALSE for exactly what the source hadn't said by then"
     }
   }
 }
+
+test "the heading has the limit and the faulty relays, and notices come in the order of issue" {
+  plan = scenario_file.parse("""
+    tolerate 3
+    area ridge a b
+    faulty a silent
+    faulty a hides route
+    faulty b silent
+    at 1m warning ridge 2 Second
+    at 5s warning ridge 1 First
+    """)
+  output = describe(plan, network.run(plan, 1))
+  expect output.lines().filter(line => not line.is_empty() and not line.starts_with(" ")) == [
+    "Fault limit 3: a siren that can't hear the source needs 4 independent routes.",
+    "Faulty relays: 2, which is within the limit.",
+    "Sirens",
+    "Issued at 5s: warning 1 for ridge, \"First\"",
+    "Issued at 1m0s: warning 2 for ridge, \"Second\"",
+  ]
+}
