@@ -4,6 +4,15 @@
 - **Which warning does a cancellation end?** The spec doesn't say. Here numbers order the notices of
   one area, and a cancellation ends every warning for its area whose number is the same or lower. So
   an area has one warning in force at a time, and two fires there can't be cancelled separately.
+- **Should a scenario be refused if its numbers run against its times?** Here it isn't. Sirens go by
+  numbers alone, and the claims take "earlier" to mean a number that's no higher. So after
+  cancellation 2, a new fire's warning 2 sounds nowhere, and is reported as outdated. And a siren that
+  has obeyed cancellation 1 still sounds when warning 5 reaches it, even if that was issued first.
+  Refusing such scenarios would catch a slip in the numbering, but couldn't show what it leads to.
+- **How large is a small network?** Here every useful route is kept and passed on, so a mesh of 30 can
+  take tens of seconds, and a larger one may never finish. If a siren that has accepted a notice
+  vouched for it in place of its routes, far fewer would be needed, but evidence would no longer
+  reach back to the source.
 - **Can the source be faulty?** Here it can't, so a siren that hears it directly needs no other route.
 - **Do radios lose copies?** Here a link delays and reorders them, but only a faulty relay loses one.
   Nothing is sent twice, so a relay with a lossy radio has to be counted among the faulty ones.
@@ -31,8 +40,8 @@ A *notice* is a warning or a cancellation.
 - Each hop takes from 100 ms to 1 s. A run lasts until no copy is left in the air.
 - Notice numbers are whole and start from 0. The source can't issue two warnings, or two
   cancellations, with the same area and number, or a notice for an area that has no sirens.
-- Numbers decide which notice is later, and times don't. A new warning needs a higher number than
-  the last cancellation, or sirens ignore it as outdated.
+- A relay's faults apply in the order that they're listed, and only to what it passes on. So a silent
+  relay still sends its forgeries.
 - A siren that can't confirm a cancellation keeps sounding.
 - A scenario may have more faulty relays than its limit. The report then says so, and marks as FALSE
   any notice in a siren's line that the source hadn't issued when the siren accepted it, even if the

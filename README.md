@@ -34,7 +34,8 @@ Never issued: warning 1 for ridge, "Stay home"
 
 With no file, it reads standard input. `--seed N` chooses other radio delays, and the same seed
 repeats a run. It exits with 0 after any report, 1 for a mistake in the scenario, 2 for a wrong
-option or an unreadable file, and 3 if the report couldn't be written.
+option or an unreadable file, and 3 if the report couldn't be written, or 141 if that's because its
+reader closed the pipe.
 
 ## What each siren does
 A *notice* is a warning or a cancellation. These rules are in [src/siren.stet](src/siren.stet).
@@ -71,9 +72,13 @@ scenarios, each with its report.
 
 A relay may have several faults, and counts once toward the limit.
 
-It's meant for small networks, since the routes worth keeping grow exponentially in a mesh. Meshes of
-30 sirens took up to 3 seconds, those of about 40 up to 15, and a 7 by 7 grid hadn't finished after
-three minutes. A chain of 1,000 takes under a second.
+It's meant for small networks, and prints nothing until the run is over. Two things grow exponentially
+in a mesh:
+- The routes worth keeping. Random meshes of 24 sirens took under a second, and those of 30 up to 20
+  seconds. Two rows of 16, with each pair linked to the next, took 25 seconds, and a 7 by 7 grid
+  hadn't finished after three minutes. A chain of 1,000 takes under a second.
+- With a high limit, the combinations of routes to try. A mesh of 24 with a limit of 8 and eight
+  garbling relays took 85 seconds.
 
 ## What's proved and what's tested
 Proved of every network and seed, even if faulty relays send any message, with any route, to any
@@ -101,11 +106,12 @@ Proved of one siren, whatever it's sent ([src/siren.stet](src/siren.stet)):
   area with the same or a higher number. It forgets nothing that it has accepted, so the earlier
   warning can't undo a cancellation.
 
-Proved of the report's cells, before they're laid out ([src/report.stet](src/report.stet)):
+Proved of what the report is made from ([src/report.stet](src/report.stet)):
 - A siren's row has its declared name and area, and says SOUNDING exactly when it's healthy and
   sounding.
-- "Accepted at" has the time and the routes of that acceptance. In "only 1 of 2 routes", the 1 is the
-  most independent routes that the siren had, and it's too few.
+- A verdict of "accepted at" has the time and the routes of that acceptance. In "only 1 of 2 routes",
+  the 1 is the most independent routes that the siren had, and it's too few. Writing the routes out,
+  and putting each verdict beside the right siren and notice, are only tested.
 
 Where the proofs stop:
 - They take the source to be honest, and the radio to be the simulated one. That is proved to name
@@ -119,7 +125,7 @@ Only tested:
   siren off.
 - That a run ends, and does so without a panic.
 - That each listed fault does what the table says.
-- Reading the scenario, the rest of the report, and the exit codes. Random scenarios are written out
-  and read back, and the reports of random runs are checked row by row.
+- Reading the scenario, the rest of the report, including its FALSE marks, and the exit codes. Random
+  scenarios are written out and read back, and the reports of random runs are checked row by row.
 
 Checked at run time: indexes, arithmetic, and that only a faulty relay is made to misbehave.
