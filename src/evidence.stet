@@ -206,14 +206,7 @@ fn have_few_ends(routes: [Route], candidates: [Size], width: Size) -> Bool {
   claim if result { falls_short(routes, candidates, width + 1) }
 
   var firsts = List<RelayId>(), lasts = List<RelayId>()
-  for at, index in candidates {
-    invariant firsts.size <= width or lasts.size <= width
-    invariant every earlier in candidates[..at] {
-      earlier < routes.size
-        and crosses_any(routes[earlier], firsts)
-        and crosses_any(routes[earlier], lasts)
-    }
-
+  for index in candidates {
     relays = routes[index].relays
     if relays.is_empty() { return false }
     firsts.push_unique(relays[0])

@@ -111,6 +111,7 @@ proof fn notices_set_out(plan: Scenario, air: Air, sirens: [Siren]) {
       }
     }
   } by {
+    // Nothing has been accepted yet, so a copy must be due.
     accepted_or_due(plan, air, sirens, issue, id, hops)
   }
 }
