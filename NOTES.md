@@ -1,21 +1,11 @@
 # Notes
 
 ## Open questions
-- **Which warning does a cancellation end?** The spec doesn't say. Here numbers order the notices of
-  one area, and a cancellation ends every warning for its area whose number is the same or lower. So
-  an area has one warning in force at a time, and two fires there can't be cancelled separately.
 - **Should a scenario be refused if its numbers run against its times?** Here it isn't. Sirens go by
   numbers alone, and the claims take "earlier" to mean a number that's no higher. So after
   cancellation 2, a new fire's warning 2 sounds nowhere, and is reported as outdated. And a siren that
   has obeyed cancellation 1 still sounds when warning 5 reaches it, even if that was issued first.
   Refusing such scenarios would catch a slip in the numbering, but couldn't show what it leads to.
-- **How large is a small network?** Here every useful route is kept and passed on, so a mesh of 30 can
-  take tens of seconds, and a larger one may never finish. If a siren that has accepted a notice
-  vouched for it in place of its routes, far fewer would be needed, but evidence would no longer
-  reach back to the source.
-- **Can the source be faulty?** Here it can't, so a siren that hears it directly needs no other route.
-- **Do radios lose copies?** Here a link delays and reorders them, but only a faulty relay loses one.
-  Nothing is sent twice, so a relay with a lossy radio has to be counted among the faulty ones.
 
 ## Rules that must always hold
 A *notice* is a warning or a cancellation.
@@ -34,6 +24,11 @@ A *notice* is a warning or a cancellation.
    it had.
 
 ## Other rules
+- A cancellation ends every warning for its area with the same or a lower number. An area has one
+  warning in force at a time, so two fires there can't be cancelled separately.
+- Evidence must reach back to the source, so no siren vouches for a notice in place of its routes.
+- The source is never faulty.
+- Links delay and reorder copies, but lose none. A relay with a lossy radio counts as faulty.
 - Every siren relays every notice, including outdated ones and those for other areas.
 - A siren belongs to one area. Names, areas and texts are compared byte for byte.
 - A siren ignores a copy whose route names that siren, a relay twice, or a relay that doesn't exist.

@@ -72,8 +72,8 @@ scenarios, each with its report.
 
 A relay may have several faults, and counts once toward the limit.
 
-It's meant for small networks, and prints nothing until the run is over. Two things grow exponentially
-in a mesh:
+It's meant for a small network, which is a mesh of about two dozen sirens. Larger ones aren't refused,
+but nothing is printed until the run is over, and two things grow exponentially in a mesh:
 - The routes worth keeping. Random meshes of 24 sirens took under a second, and those of 30 up to 20
   seconds. Two rows of 16, with each pair linked to the next, took 25 seconds, and a 7 by 7 grid
   hadn't finished after three minutes. A chain of 1,000 takes under a second.
