@@ -104,6 +104,166 @@ test "a mistake in the scenario exits with 1, and one on the command line with 2
   })
 }
 
+fn expect_refusal(input: Str, message: Str) {
+  expect run_command("", input: input)
+    == CommandResult { exit_code: 1, stderr: "sirens: {message}\n" }
+}
+
+test "a cancellation can't be numbered below an earlier warning" with scenarios {
+  input = """
+    tolerate 1
+    area ridge ash birch dam
+    link source ash birch
+    link dam ash birch
+    faulty birch holds warnings 5m
+    at 0s warning ridge 5 "Leave now"
+    at 1m cancellation ridge 1 "All clear"
+    """
+  message = "line 7: out of order: cancellation 1 for ridge is issued after warning 5"
+  with_tool(() => expect_refusal(input, message))
+}
+
+test "a new warning can't have the number of an earlier cancellation" with scenarios {
+  input = """
+    tolerate 1
+    area ridge ash
+    link source ash
+    at 0s warning ridge 1 "Leave now"
+    at 1m cancellation ridge 2 "All clear"
+    at 1h warning ridge 2 "New fire"
+    """
+  message = "line 6: out of order: warning 2 for ridge is issued after cancellation 2"
+  with_tool(() => expect_refusal(input, message))
+}
+
+test "the notice that's issued later is named first, even if it's written first" with scenarios {
+  input = """
+    tolerate 1
+    area ridge ash
+    link source ash
+    at 1m warning ridge 1 "Leave now"
+    at 0s warning ridge 2 "Get ready"
+    """
+  message = "line 5: out of order: warning 1 for ridge is issued after warning 2"
+  with_tool(() => expect_refusal(input, message))
+}
+
+test "a notice that clashes with several is set against the topmost" with scenarios {
+  input = """
+    tolerate 1
+    area ridge ash
+    link source ash
+    at 0s warning ridge 3 Three
+    at 0s warning ridge 4 Four
+    at 0s warning ridge 1 One
+    at 1ms cancellation ridge 2 "All clear"
+    """
+  message = "line 7: out of order: cancellation 2 for ridge is issued after warning 3"
+  with_tool(() => expect_refusal(input, message))
+}
+
+test "a repeated notice is refused as a repeat, even if it clashes with one further up"
+    with scenarios {
+  input = """
+    tolerate 1
+    area ridge ash
+    link source ash
+    at 1m cancellation ridge 1 "All clear"
+    at 0s warning ridge 1 "Leave now"
+    at 1h warning ridge 1 "New fire"
+    """
+  message = "line 6: the source already issues a notice of this kind, area and number"
+  with_tool(() => expect_refusal(input, message))
+}
+
+test "notices may be written in any order, skip numbers and be numbered by area" with scenarios {
+  input = """
+    tolerate 1
+    area ridge ash
+    area valley birch
+    link source ash birch
+    at 1h warning ridge 9 "New fire"
+    at 1m cancellation ridge 5 "All clear"
+    at 0s warning ridge 5 "Leave now"
+    at 2h warning valley 1 "Leave now"
+    """
+  output = """
+    Fault limit 1: a siren that can't hear the source needs 2 independent routes.
+    Faulty relays: 0, which is within the limit.
+
+    Sirens
+      ash    ridge   SOUNDING  sounded warning 5 at 728ms, obeyed cancellation 5 at 1m0.617s, sounded warning 9 at 1h0m0.733s
+      birch  valley  SOUNDING  sounded warning 1 at 2h0m0.443s
+
+    Issued at 0s: warning 5 for ridge, "Leave now"
+      ash    accepted at 728ms  source > ash
+      birch  accepted at 229ms  source > birch
+
+    Issued at 1m0s: cancellation 5 for ridge, "All clear"
+      ash    accepted at 1m0.617s  source > ash
+      birch  accepted at 1m0.452s  source > birch
+
+    Issued at 1h0m0s: warning 9 for ridge, "New fire"
+      ash    accepted at 1h0m0.733s  source > ash
+      birch  accepted at 1h0m0.568s  source > birch
+
+    Issued at 2h0m0s: warning 1 for valley, "Leave now"
+      ash    accepted at 2h0m0.164s  source > ash
+      birch  accepted at 2h0m0.443s  source > birch
+    """
+  with_tool(() => expect_report(input, "{output}\n"))
+}
+
+test "notices that are issued at the same time are ordered by their numbers" with scenarios {
+  input = """
+    tolerate 1
+    area ridge ash
+    link source ash
+    at 1m warning ridge 2 "New fire"
+    at 60s cancellation ridge 1 "All clear"
+    """
+  output = """
+    Fault limit 1: a siren that can't hear the source needs 2 independent routes.
+    Faulty relays: 0, which is within the limit.
+
+    Sirens
+      ash  ridge  SOUNDING  obeyed cancellation 1 at 1m0.568s, sounded warning 2 at 1m0.733s
+
+    Issued at 1m0s: warning 2 for ridge, "New fire"
+      ash  accepted at 1m0.733s  source > ash
+
+    Issued at 1m0s: cancellation 1 for ridge, "All clear"
+      ash  accepted at 1m0.568s  source > ash
+    """
+  with_tool(() => expect_report(input, "{output}\n"))
+}
+
+test "a forgery may have any number" with scenarios {
+  input = """
+    tolerate 1
+    area ridge ash birch
+    link source ash birch
+    link ash birch
+    at 0s warning ridge 5 "Leave now"
+    faulty birch forges at 1m cancellation ridge 1 "All clear"
+    """
+  output = """
+    Fault limit 1: a siren that can't hear the source needs 2 independent routes.
+    Faulty relays: 1, which is within the limit.
+
+    Sirens
+      ash    ridge  SOUNDING  sounded warning 5 at 733ms
+      birch  ridge  faulty
+
+    Issued at 0s: warning 5 for ridge, "Leave now"
+      ash  accepted at 733ms  source > ash
+
+    Never issued: cancellation 1 for ridge, "All clear"
+      ash  only 1 of 2 routes  source > birch (faulty) > ash
+    """
+  with_tool(() => expect_report(input, "{output}\n"))
+}
+
 test "a reader that goes away ends the tool with 141" with scenarios {
   with_tool(() => {
     process = scenarios.start_command("healthy")
