@@ -14,6 +14,9 @@ data Options {
 
 Options is cli.Cli { file as "FILE" }
 
+// In any scenario that the command runs, an older notice never wins over a newer one.
+claim before report.describe(plan, sirens) { network.follow_the_order_of_issue(plan, sirens) }
+
 // Prints the message on standard error, and returns the code.
 fn report_error(exit_code: u8, message: Str) -> u8 {
   io.report(exit_code, "sirens: {system.unquoted_line(message)}")

@@ -6,7 +6,7 @@ import ./fault { Outgoing }
 import ./notice { Notice }
 import ./radio { Air, Transmission }
 import ./route { RelayId, Route, is_within }
-import ./scenario { Scenario, Scheduled }
+import ./scenario { Scenario, Scheduled, numbers_agree_with_times }
 import ./siren { Message, Siren, enough_routes_convince, recorded }
 
 // Returns the sirens as they end up. The seed decides how long each copy takes to arrive.
@@ -44,6 +44,8 @@ pub fn run(plan: Scenario, seed: Int) -> List<Siren> {
       }
     }
   }
+
+  claim if numbers_agree_with_times(plan.issues) { follow_the_order_of_issue(plan, result) }
 
   var network = Network(plan, seed)
   for id, faults in plan.faulty {
@@ -159,6 +161,48 @@ pub spec fn none_is_fooled(plan: Scenario, sirens: [Siren]) -> Bool {
       any issue in plan.issues {
         issue.notice == acceptance.notice and issue.at <= acceptance.at
       }
+    }
+  }
+}
+
+// While faulty relays stay within the limit, no siren puts an older notice before a newer one.
+pub spec fn follow_the_order_of_issue(plan: Scenario, sirens: [Siren]) -> Bool {
+  plan.faulty.size > plan.fault_limit or every siren in sirens {
+    keeps_cancellations(plan, siren) and ignores_only_old_news(plan, siren)
+  }
+}
+
+// Once it has accepted a cancellation for its area, no warning that was issued at an earlier time
+// sounds its horn, or keeps it sounding.
+spec fn keeps_cancellations(plan: Scenario, siren: Siren) -> Bool {
+  every at, all_clear in siren.accepted {
+    if all_clear.notice.kind == :cancellation and all_clear.notice.area == siren.area {
+      (every later in at + 1..siren.accepted.size {
+        if siren.accepted[later].effect == :sounded {
+          not plan.is_issued_before(siren.accepted[later].notice, all_clear.notice)
+        }
+      })
+        and if siren.in_force is some(latest) {
+          not plan.is_issued_before(latest, all_clear.notice)
+        }
+    }
+  }
+}
+
+// It ignores a notice as outdated only if it has accepted one for that area that was issued no
+// earlier, and none that was issued earlier counts against it.
+spec fn ignores_only_old_news(plan: Scenario, siren: Siren) -> Bool {
+  every at, ignored in siren.accepted {
+    if ignored.effect == :superseded {
+      (any cause in siren.accepted[..at] {
+        cause.notice.area == ignored.notice.area
+          and not plan.is_issued_before(cause.notice, ignored.notice)
+      })
+        and every cause in siren.accepted[..at] {
+          if cause.notice.supersedes(ignored.notice) {
+            not plan.is_issued_before(cause.notice, ignored.notice)
+          }
+        }
     }
   }
 }

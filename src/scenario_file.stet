@@ -4,7 +4,7 @@ import time
 import ./fault { Fault }
 import ./notice { Kind, Notice }
 import ./route { RelayId }
-import ./scenario { Scenario, Scheduled, Site, source_name }
+import ./scenario { Scenario, Scheduled, Site, numbers_agree_with_times, source_name }
 
 pub type Problem =
   | open_quote
@@ -44,6 +44,8 @@ pub fn Problem.message(self) -> Text {
 pub data Mistake { line_number: Int?, problem: Problem }
 
 pub fn parse(text: Str) -> Scenario {
+  claim if succeeds { numbers_agree_with_times(result.issues) }
+
   var plan = Scenario { fault_limit: 0 }, has_limit = false
   for index, line in text.trim_prefix("\u{feff}").lines() {
     read_line(edit plan, edit has_limit, line) catch problem {

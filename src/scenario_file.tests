@@ -147,6 +147,82 @@ test "a number may be used again in another area, but not for the same kind in t
   expect problem_with("at 2m cancellation ridge 1 Again") == :number_reused
 }
 
+// The first notice is on line 4.
+fn parse_with(issues: [Scheduled]) -> Scenario {
+  lines = issues.map(issue => scheduled_text(issue.at, issue.notice))
+  parse("tolerate 1\narea ridge ash\narea valley birch\n{lines.join("\n")}")
+}
+
+// Each area counts upward as time passes, with gaps and ties. The notices are then shuffled.
+fn well_numbered_issues(edit rng: random.Rng) -> List<Scheduled> {
+  var issues = List<Scheduled>()
+  for area in ["ridge", "valley"] {
+    var at = 0s
+    for number in [0, 1, 2, 3, Int.max_value()] {
+      for notice in [warning(number), cancellation(number)] {
+        at += [0s, 1ms, 100_000h][rng.below(3)]
+        if rng.chance(0.5) {
+          issues.push(Scheduled { at, notice: Notice { ..notice, area } })
+        }
+      }
+    }
+  }
+
+  rng.shuffle(edit issues)
+  issues
+}
+
+test "notices whose numbers agree with their times are read in any order" (seed: Int) {
+  var rng = random.new(seed)
+  issues = well_numbered_issues(edit rng)
+  expect parse_with(issues).issues == issues
+}
+
+// A model of the message for a notice that's written below these others.
+fn expected_refusal(above: [Scheduled], issue: Scheduled) -> Text? {
+  if above.any(other => Notice { ..other.notice, text: issue.notice.text } == issue.notice) {
+    return "the source already issues a notice of this kind, area and number"
+  }
+
+  for other in above {
+    if other.notice.area != issue.notice.area or other.at == issue.at { continue }
+    pair = [other, issue].sorted_by(one => one.at)
+    (first, second) = (pair[0].notice, pair[1].notice)
+    if second.number < first.number or (second.number == first.number and second.kind == :warning) {
+      return "out of order: {second.kind.name} {second.number} for {second.area} "
+        + "is issued after {first.kind.name} {first.number}"
+    }
+  }
+
+  none
+}
+
+test "the first line that repeats or clashes with one above it is refused" (seed: Int) {
+  var rng = random.new(seed), issues = List<Scheduled>()
+  for _ in 0..rng.below(12) {
+    notice = Notice {
+      kind: Kind.all[rng.below(2)],
+      area: if rng.chance(0.8) { "ridge" } else { "valley" },
+      number: rng.below(5),
+      text: "Text {rng.below(2)}",
+    }
+
+    issues.push(Scheduled { at: (notice.number + rng.below(4)) * 1ms, notice })
+  }
+
+  for index, issue in issues {
+    message = expected_refusal(issues[..index], issue) else continue
+    _ = parse_with(issues) catch mistake {
+      expect mistake.line_number == index + 4 and mistake.problem.message() == message
+      return
+    }
+
+    panic("line {index + 4} wasn't refused with '{message}'")
+  }
+
+  expect parse_with(issues).issues == issues
+}
+
 test "a fault has to be a known one, of a known siren" {
   expect problem_with("faulty source silent") == :faulty_source
   expect problem_with("faulty elm silent") == :unknown_siren("elm")

@@ -41,6 +41,17 @@ pub type Siren {
     }
   }
 
+  // A notice sounds the horn only if nothing that was accepted before supersedes it, and is ignored
+  // as outdated only if something does.
+  claim every at, acceptance in @accepted {
+    is_outdated = any earlier in @accepted[..at] { earlier.notice.supersedes(acceptance.notice) }
+    match acceptance.effect {
+      :sounded | :silenced => acceptance.notice.area == @area and not is_outdated
+      :superseded => is_outdated
+      :other_area => acceptance.notice.area != @area
+    }
+  }
+
 pub fn Siren.new(id: RelayId, area: Str, fault_limit: Size, relay_count: Size) -> Siren {
   Siren { id, area, fault_limit, relay_count }
 }
