@@ -1,11 +1,7 @@
 # Notes
 
 ## Open questions
-- **Should a scenario be refused if its numbers run against its times?** Here it isn't. Sirens go by
-  numbers alone, and the claims take "earlier" to mean a number that's no higher. So after
-  cancellation 2, a new fire's warning 2 sounds nowhere, and is reported as outdated. And a siren that
-  has obeyed cancellation 1 still sounds when warning 5 reaches it, even if that was issued first.
-  Refusing such scenarios would catch a slip in the numbering, but couldn't show what it leads to.
+None.
 
 ## Rules that must always hold
 A *notice* is a warning or a cancellation.
@@ -22,6 +18,13 @@ A *notice* is a warning or a cancellation.
    source issues, within a second for each hop, whatever the faulty relays do.
 7. When the report says that a siren had only so many routes, that's the most independent ones that
    it had.
+8. In any scenario that the command runs, while faulty relays stay within the limit, a healthy siren
+   that has accepted a cancellation for its area never afterwards sounds for a warning that was
+   issued at an earlier time than that cancellation.
+9. In those same runs, no healthy siren ignores a notice as outdated because of one that was issued
+   at an earlier time.
+10. A scenario whose numbers agree with its times is never refused as out of order, however its
+    notices' lines are arranged.
 
 ## Other rules
 - A cancellation ends every warning for its area with the same or a lower number. An area has one
@@ -35,6 +38,8 @@ A *notice* is a warning or a cancellation.
 - Each hop takes from 100 ms to 1 s. A run lasts until no copy is left in the air.
 - Notice numbers are whole and start from 0. The source can't issue two warnings, or two
   cancellations, with the same area and number, or a notice for an area that has no sirens.
+- A line that repeats a kind, area and number is refused as a repeat, even if it's also out of order.
+- Times are rounded down to the microsecond, so two notices within the same one can't clash.
 - A relay's faults apply in the order that they're listed, and only to what it passes on. So a silent
   relay still sends its forgeries.
 - A siren that can't confirm a cancellation keeps sounding.

@@ -72,6 +72,18 @@ scenarios, each with its report.
 
 A relay may have several faults, and counts once toward the limit.
 
+Sirens go by numbers alone, so the numbers have to agree with the times. Of two notices that the
+source issues for one area at different times, the later must have a higher number, or be a
+cancellation with the same number as the earlier warning. Otherwise the scenario is refused, with
+exit code 1 and no report:
+
+    sirens: line 7: out of order: cancellation 1 for ridge is issued after warning 5
+
+That's the first line whose notice clashes with one above it, and the topmost one that it clashes
+with. The notice that's issued later is named first. Notices may be written in any order, numbers may
+skip, and each area has its own. Notices issued at the same time never clash, and their numbers order
+them. What faulty relays forge or garble is exempt.
+
 It's meant for a small network, which is a mesh of about two dozen sirens. Larger ones aren't refused,
 but nothing is printed until the run is over, and two things grow exponentially in a mesh:
 - The routes worth keeping. Random meshes of 24 sirens took under a second, and those of 30 up to 20
@@ -95,6 +107,16 @@ Proved of a finished run, with the faults above and within the limit:
 - A siren with such routes is left sounding exactly when the source issued a warning for its area,
   and no cancellation for that area with the same or a higher number.
 
+Proved of every run that the command reports, within the limit ([src/main.stet](src/main.stet)):
+- Once a siren has accepted a cancellation for its area, it never starts sounding, and isn't left
+  sounding, for a warning that was issued at an earlier time.
+- No siren ignores a notice as outdated because of one that was issued at an earlier time.
+
+Proved of reading a scenario ([src/scenario_file.stet](src/scenario_file.stet)):
+- If it's accepted, its numbers agree with its times.
+- Adding a notice fails as out of order only if it and those above it really break that rule. Which
+  line and which notices the message names is only tested.
+
 Proved of one siren, whatever it's sent ([src/siren.stet](src/siren.stet)):
 - It accepts a notice only from the source itself, or on more routes than the limit, no two of which
   share a relay. It accepts as soon as it holds such routes, and only once.
@@ -116,8 +138,8 @@ Proved of what the report is made from ([src/report.stet](src/report.stet)):
 Where the proofs stop:
 - They take the source to be honest, and the radio to be the simulated one. That is proved to name
   each copy's true sender, to lose none, and to take from 100 ms to 1 s for a hop.
-- They begin with the scenario once it has been read, and say nothing of a run that panics or never
-  ends. They rely on the claims of Stet's own libraries.
+- They don't show that the scenario that was read is the one that was written, and say nothing of a
+  run that panics or never ends. They rely on the claims of Stet's own libraries.
 
 Only tested:
 - That a siren without enough routes stays quiet in a network with no faults, and that its evidence
@@ -125,7 +147,8 @@ Only tested:
   siren off.
 - That a run ends, and does so without a panic.
 - That each listed fault does what the table says.
-- Reading the scenario, the rest of the report, including its FALSE marks, and the exit codes. Random
-  scenarios are written out and read back, and the reports of random runs are checked row by row.
+- The rest of reading the scenario, the rest of the report, including its FALSE marks, and the exit
+  codes. Random scenarios are written out and read back, refusals of random notices are compared with
+  a model's, and the reports of random runs are checked row by row.
 
 Checked at run time: indexes, arithmetic, and that only a faulty relay is made to misbehave.

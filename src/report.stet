@@ -72,7 +72,7 @@ fn summary_row(plan: Scenario, siren: Siren) -> List<Text> {
   for issue in plan.issues {
     notice = issue.notice
     if notice.area == siren.area and siren.acceptance_of(notice) is none {
-      events.push("lacked routes for {label(notice)}")
+      events.push("lacked routes for {notice.label()}")
     }
   }
 
@@ -83,7 +83,7 @@ fn summary_row(plan: Scenario, siren: Siren) -> List<Text> {
 fn event_text(plan: Scenario, acceptance: Acceptance) -> Text? {
   notice = acceptance.notice
   was_issued = plan.issues.any(issue => issue.notice == notice and issue.at <= acceptance.at)
-  cause = if was_issued { label(notice) } else { "FALSE {label(notice)}" }
+  cause = if was_issued { notice.label() } else { "FALSE {notice.label()}" }
   at = time.format_duration(acceptance.at)
   match acceptance.effect {
     :sounded => "sounded {cause} at {at}"
@@ -93,10 +93,8 @@ fn event_text(plan: Scenario, acceptance: Acceptance) -> Text? {
   }
 }
 
-fn label(notice: Notice) -> Text { "{notice.kind.name} {notice.number}" }
-
 fn notice_section(plan: Scenario, sirens: [Siren], origin: Str, notice: Notice) -> Text {
-  title = "{origin}: {label(notice)} for {notice.area}, \"{notice.text}\""
+  title = "{origin}: {notice.label()} for {notice.area}, \"{notice.text}\""
   var rows = List<List<Text>>()
   for siren in sirens {
     is_relevant = siren.heard.has(notice) or plan.is_issued(notice)

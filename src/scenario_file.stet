@@ -19,6 +19,7 @@ pub type Problem =
   | linked_to_itself
   | faulty_source
   | number_reused
+  | out_of_order(later: Notice, earlier: Notice)
   | limit_repeated
   | limit_missing
 
@@ -36,6 +37,8 @@ pub fn Problem.message(self) -> Text {
     :linked_to_itself => "nothing can be linked to itself"
     :faulty_source => "the source is trusted, so it can't be faulty"
     :number_reused => "the source already issues a notice of this kind, area and number"
+    :out_of_order(later, earlier) =>
+      "out of order: {later.label()} for {later.area} is issued after {earlier.label()}"
     :limit_repeated => "the fault limit is already stated"
     :limit_missing => "no fault limit is stated, so add a line such as 'tolerate 1'"
   }
@@ -48,6 +51,8 @@ pub fn parse(text: Str) -> Scenario {
 
   var plan = Scenario { fault_limit: 0 }, has_limit = false
   for index, line in text.trim_prefix("\u{feff}").lines() {
+    invariant numbers_agree_with_times(plan.issues)
+
     read_line(edit plan, edit has_limit, line) catch problem {
       fail Mistake { line_number: index + 1, problem }
     }
@@ -58,6 +63,8 @@ pub fn parse(text: Str) -> Scenario {
 }
 
 fn read_line(edit plan: Scenario, edit has_limit: Bool, line: Str) {
+  claim if numbers_agree_with_times(old plan.issues) { numbers_agree_with_times(plan.issues) }
+
   words = shlex.split(line, skip_comments: true) else fail Problem.open_quote
 
   // Any word may be printed later, in the report or in a message.
@@ -109,6 +116,8 @@ fn add_link(edit plan: Scenario, from: Str, to: Str) {
 }
 
 fn add_issue(edit plan: Scenario, take issue: Scheduled) {
+  claim if fails :out_of_order(_, _) { not numbers_agree_with_times(old plan.issues + [old issue]) }
+
   Notice { kind, area, number, .. } = issue.notice
   if not plan.sites.any(site => site.area == area) { fail Problem.unknown_area(area) }
 
@@ -121,7 +130,21 @@ fn add_issue(edit plan: Scenario, take issue: Scheduled) {
     }
   }
 
+  // This loop is separate, so that a repeat is refused as one even if it also clashes further up.
+  for above in plan.issues {
+    check_order(issue, above)
+    check_order(above, issue)
+  }
+
   plan.issues.push(issue)
+}
+
+// Sirens go by numbers alone, so a notice has to supersede those that its area was sent before.
+fn check_order(one: Scheduled, other: Scheduled) {
+  comes_after = one.at > other.at and one.notice.area == other.notice.area
+  if comes_after and not one.notice.supersedes(other.notice) {
+    fail Problem.out_of_order(one.notice, other.notice)
+  }
 }
 
 fn add_fault(edit plan: Scenario, name: Str, take fault: Fault) {

@@ -54,7 +54,8 @@ test "a mistake is refused with its line" {
 }
 
 test "a number has to be whole and in range" {
-  expect problem_with("at 0s warning ridge {each(0, Int.max_value())} Go") is none
+  expect problem_with("at 0s warning ridge 0 Go") is none
+  expect problem_with("at 2m warning ridge {Int.max_value()} Go") is none
   expect parse("tolerate {Int.max_value()}") fails Mistake { problem: :bad_number(_), .. }
 
   word = each("-1", "1.5", "two", "9223372036854775808")
