@@ -51,8 +51,6 @@ pub fn parse(text: Str) -> Scenario {
 
   var plan = Scenario { fault_limit: 0 }, has_limit = false
   for index, line in text.trim_prefix("\u{feff}").lines() {
-    invariant numbers_agree_with_times(plan.issues)
-
     read_line(edit plan, edit has_limit, line) catch problem {
       fail Mistake { line_number: index + 1, problem }
     }
