@@ -121,9 +121,9 @@ fn add_issue(edit plan: Scenario, take issue: Scheduled) {
 
   // Neither of two such notices would supersede the other, so sirens could end up disagreeing.
   for earlier in plan.issues {
-    if earlier.notice.kind == kind
-        and earlier.notice.area == area
-        and earlier.notice.number == number {
+    if earlier.notice.number == number
+        and earlier.notice.kind == kind
+        and earlier.notice.area == area {
       fail Problem.number_reused
     }
   }
@@ -139,8 +139,9 @@ fn add_issue(edit plan: Scenario, take issue: Scheduled) {
 
 // Sirens go by numbers alone, so a notice has to supersede those that its area was sent before.
 fn check_order(one: Scheduled, other: Scheduled) {
-  comes_after = one.at > other.at and one.notice.area == other.notice.area
-  if comes_after and not one.notice.supersedes(other.notice) {
+  // This runs for every pair, and most can be let through without comparing their areas' names.
+  if one.at <= other.at or one.notice.number > other.notice.number { return }
+  if one.notice.area == other.notice.area and not one.notice.supersedes(other.notice) {
     fail Problem.out_of_order(one.notice, other.notice)
   }
 }
