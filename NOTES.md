@@ -25,6 +25,13 @@ A *notice* is a warning or a cancellation.
    at an earlier time.
 10. A scenario whose numbers agree with its times is never refused as out of order, however its
     notices' lines are arranged.
+11. A siren that the survey calls direct or covered, and that stays healthy, accepts every notice that
+    the source issues, whichever further relays fail, up to the spare, and whatever they do.
+12. The survey calls no siren weak wrongly. If the faulty relays send nothing, a CUT OFF siren accepts
+    nothing. Nor does an AT RISK siren, once any of its named relays, as many as stated, are silent
+    too.
+13. One new link gives a siren another route exactly when it joins a name from each of the lists that
+    `--links-for` prints.
 
 ## Other rules
 - A cancellation ends every warning for its area with the same or a lower number. An area has one
@@ -48,3 +55,5 @@ A *notice* is a warning or a cancellation.
   source later issues it word for word.
 - The report doesn't say whether a faulty siren sounded. It shows routes as they were recorded, so
   the part before a faulty relay may be a lie. Sirens themselves don't know which relays are faulty.
+- Giving both `--survey` and `--links-for` is refused before the scenario is read. A name is looked up
+  afterwards, so a mistake in the scenario is reported in place of an unknown name.
