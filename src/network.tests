@@ -1,19 +1,6 @@
 import random
-import ./samples { cancellation, random_attack, random_plan, warning }
+import ./samples { cancellation, is_reachable, random_attack, random_plan, warning }
 import ./scenario_file
-
-// Whether there's a way through healthy relays, without those that have a bit in `removed`.
-fn is_reachable(plan: Scenario, target: Int, removed: Int) -> Bool {
-  var reached = copy plan.source_neighbors, next = 0
-  while next < reached.size {
-    relay = reached[next]
-    next += 1
-    if ((removed >> relay) & 1) == 1 or plan.faulty.has(relay) { continue }
-    for neighbor in plan.sites[relay].neighbors { reached.push_unique(neighbor) }
-  }
-
-  reached.has(target)
-}
 
 // A model that looks at the map and at no routes. By Menger's theorem, there are more than n
 // independent routes to a distant siren exactly when no n relays can cut it off.

@@ -86,3 +86,57 @@ pub fn random_attack(edit rng: random.Rng) -> Scenario {
 
   plan
 }
+
+// Up to ten sirens, few of which hear the source. The faulty ones may be over the limit.
+pub fn random_district(edit rng: random.Rng) -> Scenario {
+  var plan = Scenario {
+    fault_limit: rng.below(3),
+    sites: List.filled_by(rng.between(4, 10), id => Site { name: "s{id}", area: "ridge" }),
+    issues: [Scheduled { at: 0s, notice: warning(1) }],
+  }
+
+  // They stand along a road, and links are short, so that one bottleneck often lies behind another.
+  var road = List.filled_by(plan.sites.size, index => Size(index))
+  rng.shuffle(edit road)
+  range = rng.between(2, 5)
+  for at, id in road {
+    if at < range and rng.chance(0.8) { plan.source_neighbors.push(id) }
+    if rng.chance(0.1) { plan.faulty[id] = rng.sample(any_fault, 2) }
+    for other in road[max(at - range, 0)..at] {
+      if not rng.chance(0.6) { continue }
+      plan.sites[id].neighbors.push(other)
+      plan.sites[other].neighbors.push(id)
+    }
+  }
+
+  plan
+}
+
+// Whether there's a way through healthy relays, without those that have a bit in `removed`.
+pub fn is_reachable(plan: Scenario, target: Int, removed: Int) -> Bool {
+  var reached = copy plan.source_neighbors, next = 0
+  while next < reached.size {
+    relay = reached[next]
+    next += 1
+    if ((removed >> relay) & 1) == 1 or plan.faulty.has(relay) { continue }
+    for neighbor in plan.sites[relay].neighbors { reached.push_unique(neighbor) }
+  }
+
+  reached.has(target)
+}
+
+// The smallest set of other healthy relays whose loss leaves a distant siren no route, and of
+// several, the one that leaves the fewest sirens with any route. It tries every set.
+pub fn bottleneck_by_brute_force(plan: Scenario, target: Int) -> List<Size> {
+  everyone = List.filled_by(plan.sites.size, index => Size(index))
+  var best = copy everyone, fewest_left = 0
+  for removed in 0..1 << everyone.size {
+    if u64(removed).count_ones() > best.size or is_reachable(plan, target, removed) { continue }
+    lost = everyone.filter(id => ((removed >> id) & 1) == 1)
+    if lost.any(id => id == target or plan.faulty.has(id)) { continue }
+    left = everyone.count(id => is_reachable(plan, id, removed))
+    if lost.size < best.size or left < fewest_left { (best, fewest_left) = (lost, left) }
+  }
+
+  best
+}
