@@ -1,15 +1,18 @@
-// sirens [FILE] [--seed N]
+// sirens [FILE] [--seed N] [--survey]
 import cli
 import io
 import system
 import ./network
 import ./report
 import ./scenario_file
+import ./survey
+import ./survey_report
 
 // Simulates a network of warning sirens, and reports which of them sounded and on what evidence.
 data Options {
   file: cli.File?,  // the scenario, which is otherwise read from standard input
-  seed: Int = 1,    // decides the radio delays, so the same seed gives the same run
+  seed: Int = 1,  // decides the radio delays, so the same seed gives the same run
+  survey: Bool,  // simulate nothing, and say which sirens are weak and which relays they depend on
 }
 
 Options is cli.Cli { file as "FILE" }
@@ -34,7 +37,12 @@ fn main() -> u8 {
     return report_error(1, "{place}{mistake.problem.message()}")
   }
 
-  output = report.describe(plan, network.run(plan, options.seed))
+  output = if options.survey {
+    survey_report.describe(plan, survey.judge_all(plan))
+  } else {
+    report.describe(plan, network.run(plan, options.seed))
+  }
+
   io.with_stdout(print => print(output)) catch e {
     return report_error(3, "the report is incomplete: {e}")
   }

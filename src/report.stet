@@ -27,7 +27,7 @@ pub fn describe(plan: Scenario, sirens: [Siren]) -> Text {
   sections.join("\n")
 }
 
-fn heading(plan: Scenario) -> Text {
+pub fn heading(plan: Scenario) -> Text {
   needed = (plan.fault_limit + 1).with_noun("independent route", "independent routes")
   standing = if plan.is_within_limit() {
     "within the limit"
@@ -52,7 +52,7 @@ fn false_notices(plan: Scenario, sirens: [Siren]) -> Set<Notice> {
   notices
 }
 
-fn section(title: Str, rows: [List<Text>]) -> Text {
+pub fn section(title: Str, rows: [List<Text>]) -> Text {
   var text = "{title}\n"
   for line in unicode.format_table(rows, []).lines() { text.add("  {line.trim_end()}\n") }
   text

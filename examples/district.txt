@@ -1,0 +1,8 @@
+# A district with weak sirens. Try it with --survey.
+tolerate 1
+area valley ash birch creek
+area ridge dam farm gully hut inn
+link source ash birch creek
+link dam ash birch creek
+link farm ash birch
+link gully dam hut
