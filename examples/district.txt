@@ -1,4 +1,4 @@
-# A district with weak sirens. Try it with --survey.
+# A district with weak sirens. Try it with --survey, or with --links-for farm.
 tolerate 1
 area valley ash birch creek
 area ridge dam farm gully hut inn

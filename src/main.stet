@@ -1,4 +1,4 @@
-// sirens [FILE] [--seed N] [--survey]
+// sirens [FILE] [--seed N] [--survey | --links-for NAME]
 import cli
 import io
 import system
@@ -13,9 +13,10 @@ data Options {
   file: cli.File?,  // the scenario, which is otherwise read from standard input
   seed: Int = 1,  // decides the radio delays, so the same seed gives the same run
   survey: Bool,  // simulate nothing, and say which sirens are weak and which relays they depend on
-}
+  links_for: cli.AnyText?,  // simulate nothing, and say which new links give a siren another route
+} where not survey or links_for is none, "--survey and --links-for can't be used together"
 
-Options is cli.Cli { file as "FILE" }
+Options is cli.Cli { file as "FILE", links_for as "--links-for NAME" }
 
 // In any scenario that the command runs, an older notice never wins over a newer one.
 claim before report.describe(plan, sirens) { network.follow_the_order_of_issue(plan, sirens) }
@@ -39,6 +40,11 @@ fn main() -> u8 {
 
   output = if options.survey {
     survey_report.describe(plan, survey.judge_all(plan))
+  } else if options.links_for?.text() is some(name) {
+    id = plan.sites.find_where(site => site.name == name)
+      else return report_error(2, "no siren named '{name}'")
+
+    survey_report.describe_advice(plan, id, survey.advise(plan, id))
   } else {
     report.describe(plan, network.run(plan, options.seed))
   }

@@ -432,10 +432,74 @@ test "a survey takes the largest limit" with scenarios {
   with_tool(() => expect_survey(input, output))
 }
 
-test "a survey refuses the scenarios that a run does" with scenarios {
+test "a survey and --links-for refuse the scenarios that a run does" with scenarios {
   input = each("area ridge ash", "link source elm", "{healthy}\nat 1m warning ridge 0 Leave")
   with_tool(() => {
     refusal = run_command("", input: input)
     expect refusal.exit_code == 1 and run_command("--survey", input: input) == refusal
+    expect run_command("--links-for elm", input: input) == refusal
+  })
+}
+
+const town = """
+  tolerate 1
+  area valley ash birch creek dam elm
+  area ridge farm gully hut inn
+  link source ash birch creek
+  link ash dam
+  link birch elm
+  link farm dam elm gully
+  link hut gully inn
+  link inn creek
+  faulty inn silent
+  """
+
+fn links_result(name: Str, near: Str, far: Str) -> CommandResult {
+  title = "A new link gives {name} another route if it joins"
+  CommandResult { stdout: "{title}\n  one of: {near}\n  to one of: {far}\n" }
+}
+
+test "--links-for gives every choice, even for a covered or an unlinked siren" with scenarios {
+  with_tool(() => {
+    write_file("town", town)
+    write_file("district", district)
+    expect run_command("--links-for farm town")
+      == links_result("farm", "source creek", "farm gully hut")
+    expect run_command("--links-for dam district") == links_result("dam", "source", "dam gully hut")
+    expect run_command("--links-for inn district")
+      == links_result("inn", "source ash birch creek dam farm gully hut", "inn")
+  })
+}
+
+test "--links-for only says so of a faulty or a direct siren" with scenarios {
+  with_tool(() => {
+    expect run_command("--links-for ash", input: district.utf8_lossy())
+      == CommandResult { stdout: "ash hears the source.\n" }
+    expect run_command("--links-for inn", input: town)
+      == CommandResult { stdout: "inn is faulty.\n" }
+    expect run_command("--links-for ash", input: "{town}\nfaulty ash hides route")
+      == CommandResult { stdout: "ash is faulty.\n" }
+  })
+}
+
+test "--links-for takes any name that a siren can have" with scenarios {
+  name = each("-north", "Mühle")
+  with_tool(() => {
+    expect run_command("--links-for {name}", input: "tolerate 0\narea ridge {name}")
+      == links_result(name, "source", name)
+  })
+}
+
+test "a name that isn't a siren's exits with 2, and so do both options together" with scenarios {
+  with_tool(() => {
+    for name in ["source", "ridge", "Farm"] {
+      expect run_command("--links-for {name}", input: district.utf8_lossy())
+        == CommandResult { exit_code: 2, stderr: "sirens: no siren named '{name}'\n" }
+    }
+
+    expect run_command("healthy --survey --links-for dam") == CommandResult {
+      exit_code: 2,
+      stderr: "sirens: --survey and --links-for can't be used together (see --help)\n",
+    }
   })
 }

@@ -20,6 +20,8 @@ pub fn Mesh.new(plan: Scenario) -> Mesh {
     }
   }
 
+  for neighbor in plan.source_neighbors { edges.push((transmitter(neighbor), receiver(source))) }
+
   // A link never fills up, so the narrowest place is always a set of relays.
   var capacities = List.filled(edges.size, u32.max_value())
   for id in 0..source {
@@ -36,13 +38,24 @@ pub fn Mesh.new(plan: Scenario) -> Mesh {
 // nearest to the source, so its loss cuts off every siren that another's would.
 pub fn Mesh.bottleneck(self, target: RelayId) -> List<RelayId> {
   is_near = @flow(@source, target).is_source_side
-  var relays = List<RelayId>()
-  for id in 0..@source {
-    if is_near[receiver(id)] and not is_near[transmitter(id)] { relays.push(id) }
-  }
-
-  relays
+  @sirens().filter(id => is_near[receiver(id)] and not is_near[transmitter(id)])
 }
+
+// The healthy sirens before the first of a siren's narrowest places, and those after the last.
+pub data Sides { near: List<RelayId>, far: List<RelayId> }
+
+// A new link adds a route only by passing all of those places, so it has to join the source or a
+// near siren to a far one.
+pub fn Mesh.sides(self, target: RelayId) -> Sides {
+  Sides { near: @side_of(@source, target), far: @side_of(target, @source) }
+}
+
+fn Mesh.side_of(self, from: Size, to: Size) -> List<RelayId> {
+  is_reached = @flow(from, to).is_source_side
+  @sirens().filter(id => is_reached[transmitter(id)])
+}
+
+fn Mesh.sirens(self) -> List<RelayId> { List.filled_by(@source, id => Size(id)) }
 
 fn Mesh.flow(self, from: Size, to: Size) -> graph.Flow {
   @network.max_flow(transmitter(from), receiver(to), @capacities)

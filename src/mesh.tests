@@ -29,3 +29,34 @@ test "the shortest route is given up if it blocks two others" {
     """)
   expect Mesh(plan).bottleneck(6) == [0, 1]
 }
+
+// The routes that a distant siren has once `to` is linked to `from`, or else to the source.
+fn routes_with_link(plan: Scenario, target: RelayId, from: RelayId?, to: RelayId) -> Int {
+  if from is none and to == target { return bottleneck_by_brute_force(plan, target).size + 1 }
+
+  var linked = copy plan
+  if from is some(id) {
+    linked.sites[id].neighbors.push_unique(to)
+    linked.sites[to].neighbors.push_unique(id)
+  } else {
+    linked.source_neighbors.push_unique(to)
+  }
+
+  bottleneck_by_brute_force(linked, target).size
+}
+
+test "one new link adds a route exactly when it joins the two sides" (seed: Int) {
+  var rng = random.new(seed)
+  plan = random_district(edit rng)
+  for target in rng.sample(distant_sirens(plan), 2) {
+    Sides { near, far } = Mesh(plan).sides(target)
+    routes = bottleneck_by_brute_force(plan, target).size
+    for one in 0..plan.sites.size {
+      expect (routes_with_link(plan, target, none, one) > routes) == far.has(one)
+      for other in 0..one {
+        joins_sides = (near.has(one) and far.has(other)) or (near.has(other) and far.has(one))
+        expect (routes_with_link(plan, target, other, one) > routes) == joins_sides
+      }
+    }
+  }
+}

@@ -1,5 +1,5 @@
 // Judges from the links alone how well each siren would stand further failures.
-import ./mesh { Mesh }
+import ./mesh { Mesh, Sides }
 import ./route { RelayId }
 import ./scenario { Scenario }
 
@@ -30,4 +30,13 @@ fn judge(plan: Scenario, links: Mesh, id: RelayId) -> Verdict {
   if bottleneck.size <= plan.fault_limit { return :cut_off(bottleneck) }
   if bottleneck.size < routes_wanted(plan) { return :at_risk(bottleneck) }
   :covered
+}
+
+pub type Advice = faulty | direct | join(Sides)
+
+// Says which new links would give a siren another route.
+pub fn advise(plan: Scenario, id: RelayId) -> Advice {
+  if plan.faulty.has(id) { return :faulty }
+  if plan.source_neighbors.has(id) { return :direct }
+  :join(Mesh(plan).sides(id))
 }

@@ -1,9 +1,10 @@
-// Describes a survey: each siren's verdict, and then the relays that the weak ones depend on.
+// Puts a survey, or the advice for one siren, into words.
 import ./report { heading, section }
 import ./route { RelayId }
-import ./scenario { Scenario }
-import ./survey { Verdict }
+import ./scenario { Scenario, source_name }
+import ./survey { Advice, Verdict }
 
+// Gives each siren's verdict, and then the relays that the weak ones depend on.
 pub fn describe(plan: Scenario, verdicts: [Verdict]) -> Text {
   var rows = List<List<Text>>()
   for id, site in plan.sites {
@@ -44,6 +45,20 @@ fn bottleneck_rows(plan: Scenario, verdicts: [Verdict]) -> List<List<Text>> {
   // The sort is stable, so groups of one size stay in the order of their first sirens.
   groups = behind.entry_list().sorted_by(group => -group.value.size)
   groups.map(group => ["{names(plan, group.key)} > {names(plan, group.value)}"])
+}
+
+pub fn describe_advice(plan: Scenario, id: RelayId, advice: Advice) -> Text {
+  name = plan.sites[id].name
+  match advice {
+    :faulty => "{name} is faulty.\n"
+    :direct => "{name} hears the source.\n"
+    :join(sides) => {
+      near = "{source_name} {names(plan, sides.near)}"
+      "A new link gives {name} another route if it joins\n"
+        + "  one of: {near.trim_end()}\n"
+        + "  to one of: {names(plan, sides.far)}\n"
+    }
+  }
 }
 
 fn names(plan: Scenario, ids: [RelayId]) -> Text { ids.map(id => plan.sites[id].name).join(" ") }
