@@ -21,6 +21,9 @@ Options is cli.Cli { file as "FILE", links_for as "--links-for NAME" }
 // In any scenario that the command runs, an older notice never wins over a newer one.
 claim before report.describe(plan, sirens) { network.follow_the_order_of_issue(plan, sirens) }
 
+// Every verdict that it prints is the one that the siren's routes call for.
+claim before survey_report.describe(plan, verdicts) { survey.are_right(plan, verdicts) }
+
 // Prints the message on standard error, and returns the code.
 fn report_error(exit_code: u8, message: Str) -> u8 {
   io.report(exit_code, "sirens: {system.unquoted_line(message)}")

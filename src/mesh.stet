@@ -1,17 +1,26 @@
 // Finds where a scenario's links are narrowest, without simulating anything.
 import graph
-import ./route { RelayId }
+import ./route { RelayId, Route }
 import ./scenario { Scenario }
+import ./witness
 
 // The links as a flow network, in which each unit of flow is a route. A siren is two nodes, its
 // receiver and its transmitter. The edge between them carries one route, so no two can share a
 // relay. No link leads to a faulty relay. The source is numbered after the sirens.
-pub type Mesh { source: Size, network: graph.Network, capacities: List<u32> }
+pub type Mesh {
+  pub readonly plan: Scenario,
+  source: Size,
+  network: graph.Network,
+  capacities: List<u32>,
+}
 
 fn receiver(id: Size) -> Size { 2 * id }
 fn transmitter(id: Size) -> Size { 2 * id + 1 }
+fn owner(node: Size) -> Size { node / 2 }
 
 pub fn Mesh.new(plan: Scenario) -> Mesh {
+  claim identical(result.plan, plan)
+
   source = plan.sites.size
   var edges = List<(Int, Int)>()
   for id in 0..=source {
@@ -30,15 +39,49 @@ pub fn Mesh.new(plan: Scenario) -> Mesh {
   }
 
   network = graph.Network.from_edges(transmitter(source) + 1, edges) else panic("too many links")
-  Mesh { source, network, capacities }
+  Mesh { plan, source, network, capacities }
 }
 
 // Returns the fewest relays whose loss leaves no route to a siren that isn't linked to the source.
 // By Menger's theorem, it has that many independent routes. Of several such sets this is the
 // nearest to the source, so its loss cuts off every siren that another's would.
 pub fn Mesh.bottleneck(self, target: RelayId) -> List<RelayId> {
-  is_near = @flow(@source, target).is_source_side
-  @sirens().filter(id => is_near[receiver(id)] and not is_near[transmitter(id)])
+  claim witness.has_routes(@plan, target, result.size)
+
+  flow = @flow(@source, target)
+  is_near = flow.is_source_side
+  relays = @sirens().filter(id => is_near[receiver(id)] and not is_near[transmitter(id)])
+  routes = @routes(flow, target)
+  if routes.size != relays.size or not witness.confirms_routes(@plan, routes, target) {
+    panic("a maximum flow has a route through each relay of its bottleneck")
+  }
+
+  relays
+}
+
+fn Mesh.routes(self, flow: graph.Flow, target: RelayId) -> List<Route> {
+  var routes = List<Route>()
+  for first in @next_hops(flow, @source) {
+    var relays = List<RelayId>(), next = first
+    while next != target {
+      relays.push(next)
+      next = @next_hops(flow, next)[0]
+    }
+
+    routes.push(Route(relays))
+  }
+
+  routes
+}
+
+fn Mesh.next_hops(self, flow: graph.Flow, id: Size) -> List<RelayId> {
+  var hops = List<RelayId>()
+  receivers = @network.successors(transmitter(id))
+  for at, edge in @network.out_edges(transmitter(id)) {
+    if flow.edge_flows[edge] > 0 { hops.push(owner(receivers[at])) }
+  }
+
+  hops
 }
 
 // The healthy sirens before the first of a siren's narrowest places, and those after the last.

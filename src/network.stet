@@ -250,6 +250,22 @@ pub spec fn has_healthy_routes(plan: Scenario, target: Int, hops: Int) -> Bool {
   }
 }
 
+pub spec fn is_well_linked(plan: Scenario, target: Int) -> Bool {
+  any hops: Size { has_healthy_routes(plan, target, hops) }
+}
+
+pub proof fn routes_make_well_linked(plan: Scenario, routes: List<Route>, target: Int) {
+  require evidence.is_sufficient(routes, plan.fault_limit)
+  require every route in routes { is_healthy_route(plan, route.relays, target) }
+  claim is_well_linked(plan, target)
+
+  prove every route in routes { route.relays.size <= plan.sites.size } by {
+    pigeonhole_in_range(route.relays, relay => relay, 0, plan.sites.size)
+  }
+
+  prove has_healthy_routes(plan, target, plan.sites.size + 1)
+}
+
 // That can be met: where one fault is tolerated, two healthy relays beside the source are enough.
 pub proof fn two_healthy_relays_are_enough(
   plan: Scenario,

@@ -27,6 +27,8 @@ pub fn Route.new(take relays: List<RelayId>) -> Route {
   Route { members: BitSet.of(relays), relays }
 }
 
+pub spec fn Route.direct() -> Route { Route { relays: [], members: BitSet() } }
+
 pub fn Route.is_direct(self) -> Bool { @relays.is_empty() }
 
 pub fn Route.shares_relay_with(self, other: Route) -> Bool {

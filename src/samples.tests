@@ -58,7 +58,7 @@ pub fn random_plan(edit rng: random.Rng) -> Scenario {
 }
 
 // The lies are few, so that faulty relays often agree on one.
-const any_fault: List<fault.Fault> = [
+pub const any_fault: List<fault.Fault> = [
   :silent,
   :garbles_text("Stay home"),
   :garbles_area("valley"),

@@ -1,0 +1,21 @@
+// These tests set a survey's verdicts beside what happens in a run.
+import random
+import ./samples { any_fault, random_district, random_plan, warning }
+
+fn random_network(edit rng: random.Rng) -> Scenario {
+  if each(false, true) { random_plan(edit rng) } else { random_district(edit rng) }
+}
+
+test "a direct or covered siren accepts the notice, whichever spare relays fail" (seed: Int) {
+  var rng = random.new(seed)
+  plan = random_network(edit rng)
+  var later = copy plan
+  for _ in 0..spare(plan) {
+    later.faulty[rng.below(plan.sites.size)] = rng.sample(any_fault, 2)
+  }
+
+  sirens = network.run(later, seed)
+  for id, verdict in judge_all(plan) {
+    if verdict is :direct | :covered { expect sirens[id].acceptance_of(warning(1)) is not none }
+  }
+}
