@@ -2,7 +2,7 @@
 import graph
 import ./route { RelayId, Route }
 import ./scenario { Scenario }
-import ./witness
+import ./witness { Cut }
 
 // The links as a flow network, in which each unit of flow is a route. A siren is two nodes, its
 // receiver and its transmitter. The edge between them carries one route, so no two can share a
@@ -46,17 +46,30 @@ pub fn Mesh.new(plan: Scenario) -> Mesh {
 // By Menger's theorem, it has that many independent routes. Of several such sets this is the
 // nearest to the source, so its loss cuts off every siren that another's would.
 pub fn Mesh.bottleneck(self, target: RelayId) -> List<RelayId> {
-  claim witness.has_routes(@plan, target, result.size)
+  claim witness.is_bottleneck(@plan, result, target)
+
+  cut = @first_cut(target)
+  proof witness.cut_blocks_every_route(@plan, cut, target)
+  cut.relays
+}
+
+fn Mesh.first_cut(self, target: RelayId) -> Cut {
+  claim result.separates(@plan, target) and witness.has_routes(@plan, target, result.relays.size)
 
   flow = @flow(@source, target)
   is_near = flow.is_source_side
-  relays = @sirens().filter(id => is_near[receiver(id)] and not is_near[transmitter(id)])
-  routes = @routes(flow, target)
-  if routes.size != relays.size or not witness.confirms_routes(@plan, routes, target) {
-    panic("a maximum flow has a route through each relay of its bottleneck")
+  cut = Cut {
+    relays: @sirens().filter(id => is_near[receiver(id)] and not is_near[transmitter(id)]),
+    is_beyond: @sirens().map(id => not is_near[receiver(id)] and not @plan.faulty.has(id)),
   }
 
-  relays
+  routes = @routes(flow, target)
+  if not cut.separates(@plan, target) { panic("a maximum flow ends at a cut") }
+  if routes.size != cut.relays.size or not witness.confirms_routes(@plan, routes, target) {
+    panic("a maximum flow has a route through each relay of its cut")
+  }
+
+  cut
 }
 
 fn Mesh.routes(self, flow: graph.Flow, target: RelayId) -> List<Route> {

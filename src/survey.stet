@@ -6,7 +6,7 @@ import ./mesh { Mesh, Sides }
 import ./network { is_well_linked, routes_make_well_linked }
 import ./route { RelayId, Route }
 import ./scenario { Scenario }
-import ./witness { are_routes_to, has_routes }
+import ./witness { are_routes_to, has_routes, is_bottleneck }
 
 // A weak siren has as many routes as its bottleneck has relays.
 pub type Verdict =
@@ -62,8 +62,8 @@ spec fn is_right(plan: Scenario, id: RelayId, verdict: Verdict) -> Bool {
   if plan.source_neighbors.has(id) { return verdict is :direct }
   match verdict {
     :faulty | :direct => false
-    :cut_off(relays) => relays.size <= limit and has_routes(plan, id, relays.size)
-    :at_risk(relays) => limit < relays.size < wanted and has_routes(plan, id, relays.size)
+    :cut_off(relays) => relays.size <= limit and is_bottleneck(plan, relays, id)
+    :at_risk(relays) => limit < relays.size < wanted and is_bottleneck(plan, relays, id)
     :covered => has_routes(plan, id, wanted)
   }
 }

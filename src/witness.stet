@@ -1,5 +1,5 @@
 // Checks what the search for routes found, so that the proofs needn't trust that search.
-import ./evidence { are_independent }
+import ./evidence { are_independent, crosses_any }
 import ./network { is_healthy_route, is_next_hop }
 import ./route { RelayId, Route }
 import ./scenario { Scenario }
@@ -11,6 +11,31 @@ pub spec fn has_routes(plan: Scenario, target: Int, count: Int) -> Bool {
 
 pub spec fn are_routes_to(plan: Scenario, routes: [Route], target: Int) -> Bool {
   are_independent(routes) and every route in routes { is_healthy_route(plan, route.relays, target) }
+}
+
+// The relays are a smallest set whose loss leaves the target no route, and it has exactly as many
+// independent routes as there are of them.
+pub spec fn is_bottleneck(plan: Scenario, relays: [RelayId], target: Int) -> Bool {
+  blocks_every_route(plan, relays, target)
+    and has_routes(plan, target, relays.size)
+    and not has_routes(plan, target, relays.size + 1)
+}
+
+pub spec fn blocks_every_route(plan: Scenario, relays: [RelayId], target: Int) -> Bool {
+  every route: Route {
+    if is_healthy_route(plan, route.relays, target) { crosses_any(route, relays) }
+  }
+}
+
+pub proof fn blockers_limit_routes(plan: Scenario, relays: [RelayId], target: Int) {
+  require blocks_every_route(plan, relays, target)
+  claim not has_routes(plan, target, relays.size + 1)
+
+  prove every routes: List<Route> {
+    if are_routes_to(plan, routes, target) { routes.size <= relays.size }
+  } by {
+    if routes.size > relays.size { evidence.one_route_is_healthy(routes, relays.size, relays) }
+  }
 }
 
 pub fn confirms_routes(plan: Scenario, routes: [Route], target: RelayId) -> Bool {
@@ -54,4 +79,46 @@ fn confirms_hop(plan: Scenario, crossed: [RelayId], next: RelayId) -> Bool {
 
   last = crossed.last() else return plan.source_neighbors.has(next)
   plan.sites[last].neighbors.has(next)
+}
+
+// Some relays, and for each siren whether it lies beyond them, as seen from the source.
+pub data Cut { relays: List<RelayId>, is_beyond: List<Bool> }
+
+// The target lies beyond the cut, and only the cut's relays and faulty ones have links to there.
+pub fn Cut.separates(self, plan: Scenario, target: RelayId) -> Bool {
+  @has_beyond(target)
+    and (plan.source_neighbors.all(neighbor => not @has_beyond(neighbor)))
+    and every id, site in plan.sites {
+      @has_beyond(id)
+        or (site.neighbors.all(neighbor => not @has_beyond(neighbor)))
+        or @relays.has(id)
+        or plan.faulty.has(id)
+    }
+}
+
+fn Cut.has_beyond(self, id: RelayId) -> Bool { @is_beyond.get(id) == true }
+
+pub proof fn cut_blocks_every_route(plan: Scenario, cut: Cut, target: RelayId) {
+  require cut.separates(plan, target)
+  claim blocks_every_route(plan, cut.relays, target)
+  claim not has_routes(plan, target, cut.relays.size + 1)
+
+  prove every route: Route {
+    if is_healthy_route(plan, route.relays, target) { crosses_any(route, cut.relays) }
+  } by {
+    route_crosses_cut(plan, cut, route.relays, target)
+  }
+
+  blockers_limit_routes(plan, cut.relays, target)
+}
+
+// Walk back along the route to the last relay that isn't beyond the cut.
+proof fn route_crosses_cut(plan: Scenario, cut: Cut, relays: [RelayId], target: RelayId) {
+  require cut.separates(plan, target), is_healthy_route(plan, relays, target)
+  claim any relay in relays { cut.relays.has(relay) }
+  decreases relays.size
+
+  if relays.last() is some(last) and cut.has_beyond(last) {
+    route_crosses_cut(plan, cut, relays[..relays.size - 1], last)
+  }
 }
