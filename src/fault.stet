@@ -16,8 +16,16 @@ pub type Fault =
 
 pub data Outgoing { at: Duration, message: Message }
 
+// A silent relay still sends its forgeries, so it mustn't have any.
+pub spec fn sends_nothing(faults: [Fault]) -> Bool {
+  (any fault in faults { fault is :silent })
+    and every fault in faults { fault is not :forges(_, _) }
+}
+
 // Returns what a relay with these faults sends, where a healthy one would have sent `honest`.
 pub fn distort(faults: [Fault], take honest: Outgoing) -> Outgoing? {
+  claim if sends_nothing(faults) { result is none }
+
   var sent = honest
   for fault in faults {
     match fault {
@@ -38,6 +46,8 @@ pub fn distort(faults: [Fault], take honest: Outgoing) -> Outgoing? {
 // Returns what a relay with these faults sends unprompted. It sends each forgery once for each of
 // `alibis`, as if it had come through that relay, so that the copies look independent.
 pub fn forgeries(faults: [Fault], alibis: [RelayId]) -> List<Outgoing> {
+  claim if sends_nothing(faults) { result.is_empty() }
+
   var forged = List<Outgoing>()
   for fault in faults {
     :forges(at, notice) = fault else continue

@@ -1,5 +1,5 @@
 // Runs a scenario: every siren follows its rules until no copy is left in the air.
-part proofs/delivery, proofs/safety
+part proofs/delivery, proofs/safety, proofs/silence
 
 import ./evidence
 import ./fault { Outgoing }
@@ -47,17 +47,33 @@ pub fn run(plan: Scenario, seed: Int) -> List<Siren> {
 
   claim if numbers_agree_with_times(plan.issues) { follow_the_order_of_issue(plan, result) }
 
+  // If the faulty relays send nothing, only a siren with enough healthy routes accepts anything.
+  claim if plan.faulty_send_nothing() {
+    every id, siren in result { siren.accepted.is_empty() or is_well_linked(plan, id) }
+  }
+
   var network = Network(plan, seed)
   for id, faults in plan.faulty {
+    invariant if plan.faulty_send_nothing() { records_are_true(plan, network.air, network.sirens) }
+
     for forged in fault.forgeries(faults, plan.source_neighbors) {
+      invariant if plan.faulty_send_nothing() {
+        records_are_true(plan, network.air, network.sirens)
+      }
+
       network.send_from_faulty(id, plan.sites[id].neighbors, forged)
     }
   }
 
   // This ends because a siren passes a notice on at most once for each set of relays.
   loop {
+    invariant if plan.faulty_send_nothing() { records_are_true(plan, network.air, network.sirens) }
+
     match network.step() {
-      :quiet => return network.sirens
+      :quiet => {
+        proof true_evidence_needs_links(plan, network.sirens)
+        return network.sirens
+      }
       :delivered => {}
       :withheld(id, honest) => if fault.distort(plan.faulty[id], honest) is some(sent) {
         network.send_from_faulty(id, plan.sites[id].neighbors, sent)
@@ -80,6 +96,7 @@ pub type Step = quiet | delivered | withheld(RelayId, Outgoing)
 
 pub fn Network.new(plan: Scenario, seed: Int) -> Network {
   claim identical(result.plan, plan)
+  claim records_are_true(plan, result.air, result.sirens)
 
   var air = Air(seed)
   for at, issue in plan.issues {
@@ -119,6 +136,7 @@ pub fn Network.step(edit self) -> Step {
   claim if result is :withheld(id, _) { @plan.faulty.has(id) }
   claim (result is :quiet) == (old @air.in_flight().size == 0)
   claim if result is :quiet { @air.in_flight().size == 0 }
+  claim if records_are_true(@plan, old @air, old @sirens) { records_are_true(@plan, @air, @sirens) }
 
   spec earlier_air = @air
   spec earlier_sirens = @sirens
@@ -126,6 +144,7 @@ pub fn Network.step(edit self) -> Step {
   id = arrival.receiver
   reply = @sirens[id].hear(arrival.sender, arrival.message, @air.now)
   proof evidence_cannot_be_forged(@plan, @air.now, @sirens[id])
+  proof healthy_relay_extends_route(@plan, recorded(arrival.sender, arrival.message), id)
 
   is_faulty = @plan.faulty.has(id)
   if reply is some(onward) and not is_faulty {

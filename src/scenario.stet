@@ -18,6 +18,10 @@ pub data Scenario {
 
 pub fn Scenario.is_within_limit(self) -> Bool { @faulty.size <= @fault_limit }
 
+pub spec fn Scenario.faulty_send_nothing(self) -> Bool {
+  every _, faults in @faulty { fault.sends_nothing(faults) }
+}
+
 pub fn Scenario.is_issued(self, notice: Notice) -> Bool {
   @issues.any(issue => issue.notice == notice)
 }

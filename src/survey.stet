@@ -3,10 +3,10 @@ part proofs/verdicts
 
 import ./evidence { are_among, are_independent, crosses_any }
 import ./mesh { Mesh, Sides }
-import ./network { is_well_linked, routes_make_well_linked }
-import ./route { RelayId, Route }
+import ./network { is_healthy_route, is_well_linked, routes_make_well_linked }
+import ./route { RelayId, Route, is_within }
 import ./scenario { Scenario }
-import ./witness { are_routes_to, has_routes, is_bottleneck }
+import ./witness { are_routes_to, blocks_every_route, has_routes, is_bottleneck }
 
 // A weak siren has as many routes as its bottleneck has relays.
 pub type Verdict =
@@ -97,4 +97,30 @@ pub proof fn strong_sirens_accept_everything(
 
   direct_link_survives(later, id)
   spare_routes_survive(plan, id, further, later)
+}
+
+// The harm of one that's too harsh: a siren is called weak, though it would have coped.
+pub proof fn weak_sirens_accept_nothing(
+  plan: Scenario,
+  id: RelayId,
+  further: List<RelayId>,
+  later: Scenario,
+  seed: Int,
+) {
+  require id < plan.sites.size, adds_failures(plan, further, later), later.faulty_send_nothing()
+  require further.all_distinct(relay => relay)
+  claim if judge_all(plan) returns verdicts and network.run(later, seed) returns sirens {
+    match verdicts[id] {
+      :cut_off(_) => sirens[id].accepted.is_empty()
+      :at_risk(named) => if is_within(further, named)
+          and further.size >= named.size - plan.fault_limit {
+        sirens[id].accepted.is_empty()
+      }
+      :faulty | :direct | :covered => true
+    }
+  }
+
+  if judge_all(plan) returns verdicts and verdicts[id] is :cut_off(relays) | :at_risk(relays) {
+    too_few_routes_survive(plan, id, relays, further, later)
+  }
 }

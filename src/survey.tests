@@ -19,3 +19,19 @@ test "a direct or covered siren accepts the notice, whichever spare relays fail"
     if verdict is :direct | :covered { expect sirens[id].acceptance_of(warning(1)) is not none }
   }
 }
+
+test "a weak siren accepts nothing once the relays that the survey names are silent" (seed: Int) {
+  var rng = random.new(seed)
+  plan = random_network(edit rng)
+  for id, verdict in judge_all(plan) {
+    further: List<RelayId> = match verdict {
+      :cut_off(_) => []
+      :at_risk(named) => rng.sample(named, named.size - plan.fault_limit)
+      :faulty | :direct | :covered => continue
+    }
+
+    var later = copy plan
+    for relay in plan.faulty.keys() + further { later.faulty[relay] = [:silent] }
+    expect network.run(later, seed)[id].accepted.is_empty()
+  }
+}

@@ -34,3 +34,46 @@ proof fn direct_link_survives(later: Scenario, id: RelayId) {
     routes_make_well_linked(later, [Route.direct()], id)
   }
 }
+
+// The routes that are left would need a relay each, from what's left of the bottleneck.
+proof fn too_few_routes_survive(
+  plan: Scenario,
+  id: RelayId,
+  bottleneck: [RelayId],
+  further: [RelayId],
+  later: Scenario,
+) {
+  require adds_failures(plan, further, later), blocks_every_route(plan, bottleneck, id)
+  require further.all_distinct(relay => relay)
+
+  spec lost = if is_within(further, bottleneck) { further.size } else { 0 }
+  claim if bottleneck.size - lost <= plan.fault_limit { not is_well_linked(later, id) }
+
+  left = all_but(bottleneck, further)
+  prove every routes: List<Route> {
+    if left.size <= plan.fault_limit and evidence.is_sufficient(routes, plan.fault_limit) {
+      any route in routes { not is_healthy_route(later, route.relays, id) }
+    }
+  } by {
+    prove every route in routes {
+      if is_healthy_route(later, route.relays, id) { crosses_any(route, left) }
+    } by {
+      prove is_healthy_route(plan, route.relays, id)
+    }
+
+    evidence.one_route_is_healthy(routes, plan.fault_limit, left)
+  }
+}
+
+spec fn all_but(relays: [RelayId], lost: [RelayId]) -> [RelayId] {
+  claim result.size <= relays.size
+  claim every relay in relays { lost.has(relay) or result.has(relay) }
+  claim if is_within(lost, relays) and lost.all_distinct(relay => relay) {
+    result.size == relays.size - lost.size
+  }
+
+  relay = lost.last() else return relays
+  rest = all_but(relays, lost[..lost.size - 1])
+  at = rest.find_where(each => each == relay) else return rest
+  rest.without(at)
+}
