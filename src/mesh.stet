@@ -13,6 +13,7 @@ pub type Mesh {
   network: graph.Network,
   capacities: List<u32>,
 }
+  claim @source == @plan.sites.size
 
 fn receiver(id: Size) -> Size { 2 * id }
 fn transmitter(id: Size) -> Size { 2 * id + 1 }
@@ -53,13 +54,33 @@ pub fn Mesh.bottleneck(self, target: RelayId) -> List<RelayId> {
   cut.relays
 }
 
+// The healthy sirens before the first of a siren's narrowest places, and those after the last.
+pub data Sides { near: List<RelayId>, far: List<RelayId> }
+
+// A new link adds a route only by passing all of those places, so it has to join the source or a
+// near siren to a far one.
+pub fn Mesh.sides(self, target: RelayId) -> Sides {
+  claim witness.only_joining_helps(@plan, result.near, result.far, target)
+
+  (first, last) = (@first_cut(target), @last_cut(target))
+  near = @sirens()
+    .filter(id => not (first.is_beyond[id] or first.relays.has(id) or @plan.faulty.has(id)))
+  far = @sirens().filter(id => last.is_beyond[id])
+  if last.relays.size != first.relays.size or near.any(id => last.is_beyond[id]) {
+    panic("the last cut is as narrow as the first, and doesn't come before it")
+  }
+
+  proof witness.link_has_to_pass_both_cuts(@plan, first, last, near, far, target)
+  Sides { near, far }
+}
+
 fn Mesh.first_cut(self, target: RelayId) -> Cut {
   claim result.separates(@plan, target) and witness.has_routes(@plan, target, result.relays.size)
 
   flow = @flow(@source, target)
   is_near = flow.is_source_side
   cut = Cut {
-    relays: @sirens().filter(id => is_near[receiver(id)] and not is_near[transmitter(id)]),
+    relays: @full_relays(flow),
     is_beyond: @sirens().map(id => not is_near[receiver(id)] and not @plan.faulty.has(id)),
   }
 
@@ -70,6 +91,26 @@ fn Mesh.first_cut(self, target: RelayId) -> Cut {
   }
 
   cut
+}
+
+// Links work both ways, so this is the first cut on the way back.
+fn Mesh.last_cut(self, target: RelayId) -> Cut {
+  claim result.separates(@plan, target)
+
+  flow = @flow(target, @source)
+  cut = Cut {
+    relays: @full_relays(flow),
+    is_beyond: @sirens().map(id => flow.is_source_side[transmitter(id)]),
+  }
+
+  if not cut.separates(@plan, target) { panic("a maximum flow ends at a cut") }
+  cut
+}
+
+// The relays that stop any more from flowing.
+fn Mesh.full_relays(self, flow: graph.Flow) -> List<RelayId> {
+  is_reached = flow.is_source_side
+  @sirens().filter(id => is_reached[receiver(id)] and not is_reached[transmitter(id)])
 }
 
 fn Mesh.routes(self, flow: graph.Flow, target: RelayId) -> List<Route> {
@@ -95,20 +136,6 @@ fn Mesh.next_hops(self, flow: graph.Flow, id: Size) -> List<RelayId> {
   }
 
   hops
-}
-
-// The healthy sirens before the first of a siren's narrowest places, and those after the last.
-pub data Sides { near: List<RelayId>, far: List<RelayId> }
-
-// A new link adds a route only by passing all of those places, so it has to join the source or a
-// near siren to a far one.
-pub fn Mesh.sides(self, target: RelayId) -> Sides {
-  Sides { near: @side_of(@source, target), far: @side_of(target, @source) }
-}
-
-fn Mesh.side_of(self, from: Size, to: Size) -> List<RelayId> {
-  is_reached = @flow(from, to).is_source_side
-  @sirens().filter(id => is_reached[transmitter(id)])
 }
 
 fn Mesh.sirens(self) -> List<RelayId> { List.filled_by(@source, id => Size(id)) }

@@ -46,6 +46,12 @@ pub type Advice = faulty | direct | join(Sides)
 
 // Says which new links would give a siren another route.
 pub fn advise(plan: Scenario, id: RelayId) -> Advice {
+  claim match result {
+    :faulty => plan.faulty.has(id)
+    :direct => plan.source_neighbors.has(id) and not plan.faulty.has(id)
+    :join(sides) => witness.only_joining_helps(plan, sides.near, sides.far, id)
+  }
+
   if plan.faulty.has(id) { return :faulty }
   if plan.source_neighbors.has(id) { return :direct }
   :join(Mesh(plan).sides(id))

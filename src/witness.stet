@@ -122,3 +122,87 @@ proof fn route_crosses_cut(plan: Scenario, cut: Cut, relays: [RelayId], target: 
     route_crosses_cut(plan, cut, relays[..relays.size - 1], last)
   }
 }
+
+// `linked` is the same network with one more link, to `to` from `from`, or else from the source.
+pub spec fn adds_link(plan: Scenario, from: RelayId?, to: RelayId, linked: Scenario) -> Bool {
+  identical(linked.faulty, plan.faulty)
+    and linked.sites.size == plan.sites.size
+    and (every next: RelayId {
+      linked.source_neighbors.has(next)
+        == (plan.source_neighbors.has(next) or (from is none and next == to))
+    })
+    and every id, site in linked.sites {
+      every next: RelayId {
+        is_new = from is some(one) and ((id == one and next == to) or (id == to and next == one))
+        site.neighbors.has(next) == (plan.sites[id].neighbors.has(next) or is_new)
+      }
+    }
+}
+
+pub spec fn joins(near: [RelayId], far: [RelayId], from: RelayId?, to: RelayId) -> Bool {
+  one = from else return far.has(to)
+  (near.has(one) and far.has(to)) or (near.has(to) and far.has(one))
+}
+
+// One new link gives the target no more routes, unless it joins the source or a near siren to a far
+// one.
+pub spec fn only_joining_helps(
+  plan: Scenario,
+  near: [RelayId],
+  far: [RelayId],
+  target: Int,
+) -> Bool {
+  every linked: Scenario {
+    every from: RelayId? {
+      every to: RelayId {
+        if adds_link(plan, from, to, linked) and not joins(near, far, from, to) {
+          not has_more_routes(linked, plan, target)
+        }
+      }
+    }
+  }
+}
+
+spec fn has_more_routes(linked: Scenario, plan: Scenario, target: Int) -> Bool {
+  any count: Size {
+    has_routes(linked, target, count) and not has_routes(plan, target, count)
+  }
+}
+
+// Any other link leaves one of the two cuts standing.
+pub proof fn link_has_to_pass_both_cuts(
+  plan: Scenario,
+  first: Cut,
+  last: Cut,
+  near: [RelayId],
+  far: [RelayId],
+  target: RelayId,
+) {
+  require first.separates(plan, target), last.separates(plan, target)
+  require has_routes(plan, target, first.relays.size), last.relays.size == first.relays.size
+  require every id in 0..plan.sites.size {
+    near.has(id) or first.has_beyond(id) or first.relays.has(id) or plan.faulty.has(id)
+  }
+
+  require every id: RelayId {
+    if last.has_beyond(id) { far.has(id) and not near.has(id) }
+  }
+
+  claim only_joining_helps(plan, near, far, target)
+
+  prove every linked: Scenario {
+    every from: RelayId? {
+      every to: RelayId {
+        if adds_link(plan, from, to, linked) and not joins(near, far, from, to) {
+          not has_more_routes(linked, plan, target)
+        }
+      }
+    }
+  } by {
+    if last.has_beyond(to) or (from is some(one) and last.has_beyond(one)) {
+      cut_blocks_every_route(linked, first, target)
+    } else {
+      cut_blocks_every_route(linked, last, target)
+    }
+  }
+}
