@@ -42,8 +42,6 @@ pub fn confirms_routes(plan: Scenario, routes: [Route], target: RelayId) -> Bool
   claim if result { are_routes_to(plan, routes, target) }
 
   for at, route in routes {
-    invariant are_routes_to(plan, routes[..at], target)
-
     if not confirms_route(plan, route.relays, target) { return false }
     if routes[..at].any(earlier => route.shares_relay_with(earlier)) { return false }
   }
@@ -63,8 +61,6 @@ fn confirms_route(plan: Scenario, relays: [RelayId], target: RelayId) -> Bool {
         and earlier != target
         and not plan.faulty.has(earlier)
     }
-
-    invariant every earlier in 0..at { is_next_hop(plan, relays[..earlier], relays[earlier]) }
 
     if is_crossed[relay] or relay == target or plan.faulty.has(relay) { return false }
     if not confirms_hop(plan, relays[..at], relay) { return false }

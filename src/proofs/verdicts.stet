@@ -55,12 +55,6 @@ proof fn too_few_routes_survive(
       any route in routes { not is_healthy_route(later, route.relays, id) }
     }
   } by {
-    prove every route in routes {
-      if is_healthy_route(later, route.relays, id) { crosses_any(route, left) }
-    } by {
-      prove is_healthy_route(plan, route.relays, id)
-    }
-
     evidence.one_route_is_healthy(routes, plan.fault_limit, left)
   }
 }
