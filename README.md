@@ -35,7 +35,7 @@ Never issued: warning 1 for ridge, "Stay home"
 With no file, it reads standard input. `--seed N` chooses other radio delays, and the same seed
 repeats a run. It exits with 0 after any report, 1 for a mistake in the scenario, 2 for a wrong
 option or an unreadable file, and 3 if the report couldn't be written, or 141 if that's because its
-reader closed the pipe.
+reader closed the pipe. To find weak sirens without a run, see [Surveys](#surveys).
 
 ## What each siren does
 A *notice* is a warning or a cancellation. These rules are in [src/siren.stet](src/siren.stet).
@@ -52,10 +52,70 @@ A *notice* is a warning or a cancellation. These rules are in [src/siren.stet](s
 So with a limit of f, a siren needs f + 1 independent routes through healthy relays, and 2f + 1
 routes make sure of that whichever relays fail.
 
+## Surveys
+A run shows only the faults that are written down. A survey says which sirens further failures could
+cut off, and which relays they depend on. It simulates nothing, so notices and the seed make no
+difference.
+
+    tmp/main --survey examples/district.txt
+
+```
+Fault limit 1: a siren that can't hear the source needs 2 independent routes.
+Faulty relays: 0, which is within the limit.
+Further failures to survive: 1.
+
+Sirens
+  ash    valley  direct
+  birch  valley  direct
+  creek  valley  direct
+  dam    ridge   covered
+  farm   ridge   AT RISK  2 of 3 routes, cut off by any 1 of ash birch
+  gully  ridge   CUT OFF  1 of 3 routes
+  hut    ridge   CUT OFF  1 of 3 routes
+  inn    ridge   CUT OFF  0 of 3 routes
+
+Bottlenecks
+  dam > gully hut
+  ash birch > farm
+```
+
+Here a siren's *routes* are the most routes from the source that share no relay and cross no faulty
+one. The *spare*, or the further failures to survive, is the limit less the faulty relays, or 0 if
+they're over it. Each siren gets the first verdict that fits:
+
+| Verdict | When |
+|-|-|
+| `faulty` | It's listed as faulty. |
+| `direct` | It's linked to the source. |
+| `CUT OFF` | Its routes don't exceed the limit. |
+| `AT RISK` | It has fewer routes than limit + 1 + spare, which is the 3 in "2 of 3 routes". |
+| `covered` | It has at least that many. |
+
+A siren's *bottleneck* is the smallest set of other healthy relays whose loss would leave it no route.
+Of several, it's the one whose loss leaves the fewest sirens with any route. The last section groups
+the weak sirens that have a route by their bottleneck, with the largest group first.
+
+To see which new links would help a siren:
+
+    tmp/main --links-for farm examples/district.txt
+
+```
+A new link gives farm another route if it joins
+  one of: source creek dam gully hut
+  to one of: farm
+```
+
+A link straight to the source counts as another route. For a faulty or a direct siren, it only prints
+`ash is faulty.` or `ash hears the source.` A name that isn't a siren's exits with 2, and so does
+giving both options.
+
+Meshes of 1,000 sirens with a dozen neighbors each took up to 1.5 seconds to survey, and one of 5,000
+took 15. `--links-for` took well under a second for either.
+
 ## Scenarios
 A scenario has one statement on each line, with quotes and `#` comments as in a shell. Declare a
-siren before you name it. Times look like `250ms`, `5s` or `1m30s`. [examples/](examples) has three
-scenarios, each with its report.
+siren before you name it. Times look like `250ms`, `5s` or `1m30s`. [examples/](examples) has four
+scenarios, each with its report or its survey.
 
 | Line | Meaning |
 |-|-|
@@ -84,7 +144,7 @@ with. The notice that's issued later is named first. Notices may be written in a
 skip, and each area has its own. Notices issued at the same time never clash, and their numbers order
 them. What faulty relays forge or garble is exempt.
 
-It's meant for a small network, which is a mesh of about two dozen sirens. Larger ones aren't refused,
+A run is meant for a small network, a mesh of about two dozen sirens. Larger ones aren't refused,
 but nothing is printed until the run is over, and two things grow exponentially in a mesh:
 - The routes worth keeping. Random meshes of 24 sirens took under a second, and those of 30 up to 20
   seconds. Two rows of 16, with each pair linked to the next, took 25 seconds, and a 7 by 7 grid
@@ -106,6 +166,9 @@ Proved of a finished run, with the faults above and within the limit:
 - No siren is left sounding in an area for which the source issued no warning.
 - A siren with such routes is left sounding exactly when the source issued a warning for its area,
   and no cancellation for that area with the same or a higher number.
+
+Proved of a finished run in which the faulty relays, if any, are silent and forge nothing:
+- A siren without such routes accepts nothing.
 
 Proved of every run that the command reports, within the limit ([src/main.stet](src/main.stet)):
 - Once a siren has accepted a cancellation for its area, it never starts sounding, and isn't left
@@ -135,6 +198,17 @@ Proved of what the report is made from ([src/report.stet](src/report.stet)):
   the 1 is the most independent routes that the siren had, and it's too few. Writing the routes out,
   and putting each verdict beside the right siren and notice, are only tested.
 
+A survey's search isn't proved. The routes and the bottlenecks that it finds are checked on every call
+([src/witness.stet](src/witness.stet)), and the command panics if one is wrong. These are proved to
+follow from that check ([src/survey.stet](src/survey.stet)):
+- Each siren gets the verdict in the table. A weak siren has exactly as many routes as its bottleneck
+  has relays, and every route through healthy relays crosses that bottleneck.
+- A direct or covered siren accepts every notice that the source issues, whichever further relays
+  fail, up to the spare, and whatever their faults.
+- If the faulty relays are silent and forge nothing, a CUT OFF siren accepts nothing. Nor does an AT
+  RISK siren, once so many of its bottleneck's relays fail in that way that at most the limit are left.
+- A new link gives a siren no more routes unless it joins a name from each list.
+
 Where the proofs stop:
 - They take the source to be honest, and the radio to be the simulated one. That is proved to name
   each copy's true sender, to lose none, and to take from 100 ms to 1 s for a hop.
@@ -142,13 +216,15 @@ Where the proofs stop:
   run that panics or never ends. They rely on the claims of Stet's own libraries.
 
 Only tested:
-- That a siren without enough routes stays quiet in a network with no faults, and that its evidence
-  follows real links. Random networks are compared with a model that tries every way of cutting the
-  siren off.
-- That a run ends, and does so without a panic.
+- That the evidence in a finished run with no faults follows real links.
+- That every link between the two lists does add a route, and which of several smallest bottlenecks
+  is named. Random networks are compared with a model that tries every link and every set of relays.
+- Writing out a survey's verdicts, counts and groups, and the two lists.
+- That a run or a survey ends, and does so without a panic.
 - That each listed fault does what the table says.
 - The rest of reading the scenario, the rest of the report, including its FALSE marks, and the exit
   codes. Random scenarios are written out and read back, refusals of random notices are compared with
   a model's, and the reports of random runs are checked row by row.
 
-Checked at run time: indexes, arithmetic, and that only a faulty relay is made to misbehave.
+Checked at run time: indexes, arithmetic, a survey's routes and bottlenecks, and that only a faulty
+relay is made to misbehave.

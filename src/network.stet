@@ -144,6 +144,13 @@ pub fn Network.step(edit self) -> Step {
   id = arrival.receiver
   reply = @sirens[id].hear(arrival.sender, arrival.message, @air.now)
   proof evidence_cannot_be_forged(@plan, @air.now, @sirens[id])
+
+  // If the records were true so far, so are the one that it keeps and the one that it passes on.
+  prove if records_are_true(@plan, earlier_air, earlier_sirens) {
+    holds_true_routes(@plan, @sirens[id])
+      and if reply is some(onward) { is_healthy_route(@plan, onward.crossed, id) }
+  }
+
   proof healthy_relay_extends_route(@plan, recorded(arrival.sender, arrival.message), id)
 
   is_faulty = @plan.faulty.has(id)
