@@ -14,7 +14,7 @@ data Options {
   seed: Int = 1,  // decides the radio delays, so the same seed gives the same run
   survey: Bool,  // simulate nothing, and say which sirens are weak and which relays they depend on
   links_for: cli.AnyText?,  // simulate nothing, and say which new links give a siren another route
-} where not survey or links_for is none, "--survey and --links-for can't be used together"
+}
 
 Options is cli.Cli { file as "FILE", links_for as "--links-for NAME" }
 
@@ -31,6 +31,10 @@ fn report_error(exit_code: u8, message: Str) -> u8 {
 
 fn main() -> u8 {
   options = cli.read<Options>("sirens") catch e { return cli.report(e) }
+  if options.survey and options.links_for is not none {
+    return cli.report(cli.invalid("sirens", "--survey and --links-for can't be used together"))
+  }
+
   input = io.reader_or_stdin(options.file?.path()).read_all() catch e {
     return report_error(2, "{e}")
   }
