@@ -1,7 +1,9 @@
 # Notes
 
 ## Open questions
-None.
+- What should a siren's line say of a warning that's cancelled while it waits out its delay? Sounding
+  it would break rules 4 and 8, so it never sounds. No wording was given for that, so the line leaves
+  the warning out. Its acceptance still shows in the warning's own section.
 
 ## Rules that must always hold
 A *notice* is a warning or a cancellation.
@@ -13,7 +15,8 @@ A *notice* is a warning or a cancellation.
 3. Copies count together only if their text, area and number match exactly, and a warning never
    counts with a cancellation.
 4. An accepted cancellation can't be undone by the earlier warning.
-5. A siren sounds exactly when the latest notice that it has accepted for its own area is a warning.
+5. Once its waits are over, a siren sounds exactly when the latest notice that it has accepted for its
+   own area is a warning.
 6. A siren that has enough independent routes through healthy relays accepts every notice that the
    source issues, within a second for each hop, whatever the faulty relays do.
 7. When the report says that a siren had only so many routes, that's the most independent ones that
@@ -32,6 +35,10 @@ A *notice* is a warning or a cancellation.
     too.
 13. One new link gives a siren another route exactly when it joins a name from each of the lists that
     `--links-for` prints.
+14. Delays change nothing about which notices any siren accepts, when, or on what evidence.
+15. No siren sounds a warning sooner than its delay after accepting it.
+16. A siren with no delay, or one of `0s`, is reported as acting on each notice at the moment that it
+    accepts it, in the order of acceptance.
 
 ## Other rules
 - A cancellation ends every warning for its area with the same or a lower number. An area has one
@@ -42,7 +49,13 @@ A *notice* is a warning or a cancellation.
 - Every siren relays every notice, including outdated ones and those for other areas.
 - A siren belongs to one area. Names, areas and texts are compared byte for byte.
 - A siren ignores a copy whose route names that siren, a relay twice, or a relay that doesn't exist.
-- Each hop takes from 100 ms to 1 s. A run lasts until no copy is left in the air.
+- Each hop takes from 100 ms to 1 s. A run lasts until no copy is left in the air, and every wait is
+  over.
+- A cancellation ends the wait of a warning that it covers even if the cancellation is itself ignored
+  as outdated, because a newer warning came first.
+- A cancellation that's accepted at the very moment a wait ends comes second: the warning sounds, and
+  then the cancellation takes effect.
+- In a `delay` line, a bad time is reported before an unknown name or a second delay.
 - Notice numbers are whole and start from 0. The source can't issue two warnings, or two
   cancellations, with the same area and number, or a notice for an area that has no sirens.
 - A line that repeats a kind, area and number is refused as a repeat, even if it's also out of order.
