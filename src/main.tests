@@ -503,3 +503,50 @@ test "a name that isn't a siren's exits with 2, and so do both options together"
     }
   })
 }
+
+const hamlet = """
+  tolerate 1
+  area valley ash birch
+  area ridge dam farm
+  link source ash birch
+  link dam ash birch farm
+  """
+
+test "a wrong delay is refused, and the message for an unknown line offers delay" with scenarios {
+  with_tool(() => {
+    expect_refusal(
+      "{hamlet}\ndelay dam 30s\ndelay farm 30s\ndelay dam 30s",
+      "line 8: dam already has a delay",
+    )
+    expect_refusal("{hamlet}\ndelay source 5s", "line 6: no siren named 'source' is declared above")
+    expect_refusal("{hamlet}\ndelay dam farm 30s", "line 6: expected delay SIREN TIME")
+    expect_refusal(
+      "{hamlet}\nwait dam 30s",
+      "line 6: expected a line that begins with tolerate, area, link, at, faulty or delay",
+    )
+  })
+}
+
+test "a survey and --links-for answer as they would without delays" with scenarios {
+  input = "{hamlet}\ndelay ash 10s\ndelay dam 30s"
+  output = """
+    Fault limit 1: a siren that can't hear the source needs 2 independent routes.
+    Faulty relays: 0, which is within the limit.
+    Further failures to survive: 1.
+
+    Sirens
+      ash    valley  direct
+      birch  valley  direct
+      dam    ridge   AT RISK  2 of 3 routes, cut off by any 1 of ash birch
+      farm   ridge   CUT OFF  1 of 3 routes
+
+    Bottlenecks
+      ash birch > dam
+      dam > farm
+    """
+  with_tool(() => {
+    expect_survey(input, output)
+    advice = run_command("--links-for farm", input: hamlet)
+    expect advice.exit_code == 0 and run_command("--links-for farm", input: input) == advice
+  })
+}

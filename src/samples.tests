@@ -87,6 +87,16 @@ pub fn random_attack(edit rng: random.Rng) -> Scenario {
   plan
 }
 
+// Most sirens get a delay. Some are shorter than a hop, and some outlast the radio traffic.
+pub fn random_delays(edit rng: random.Rng, siren_count: Size) -> Map<Size, Duration> {
+  var delays = Map<Size, Duration>()
+  for id in 0..siren_count {
+    if rng.chance(0.8) { delays[id] = [0s, 50ms, 1s, 2s, 1h][rng.below(5)] }
+  }
+
+  delays
+}
+
 // Up to ten sirens, few of which hear the source. The faulty ones may be over the limit.
 pub fn random_district(edit rng: random.Rng) -> Scenario {
   var plan = Scenario {

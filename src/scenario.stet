@@ -14,6 +14,7 @@ pub data Scenario {
   source_neighbors: List<RelayId> = [],
   issues: List<Scheduled> = [],
   faulty: Map<RelayId, List<Fault>> = Map(),
+  delays: Map<RelayId, Duration> = Map(),  // How long a siren waits before it sounds a warning.
 }
 
 pub fn Scenario.is_within_limit(self) -> Bool { @faulty.size <= @fault_limit }

@@ -20,6 +20,7 @@ pub type Problem =
   | faulty_source
   | number_reused
   | out_of_order(later: Notice, earlier: Notice)
+  | delay_repeated(Text)
   | limit_repeated
   | limit_missing
 
@@ -39,6 +40,7 @@ pub fn Problem.message(self) -> Text {
     :number_reused => "the source already issues a notice of this kind, area and number"
     :out_of_order(later, earlier) =>
       "out of order: {later.label()} for {later.area} is issued after {earlier.label()}"
+    :delay_repeated(name) => "{name} already has a delay"
     :limit_repeated => "the fault limit is already stated"
     :limit_missing => "no fault limit is stated, so add a line such as 'tolerate 1'"
   }
@@ -79,11 +81,14 @@ fn read_line(edit plan: Scenario, edit has_limit: Bool, line: Str) {
     ["link", from, _, ..] => for to in words[2..] { add_link(edit plan, from, to) }
     ["at", ..] => add_issue(edit plan, read_scheduled(words))
     ["faulty", name, ..] => add_fault(edit plan, name, read_fault(words[2..]))
+    ["delay", name, length] => add_delay(edit plan, name, read_time(length))
     ["tolerate", ..] => fail Problem.expected("tolerate COUNT")
     ["area", ..] => fail Problem.expected("area AREA SIREN...")
     ["link", ..] => fail Problem.expected("link NAME NEIGHBOR...")
     ["faulty"] => fail Problem.expected("faulty SIREN FAULT")
-    else => fail Problem.expected("a line that begins with tolerate, area, link, at or faulty")
+    ["delay", ..] => fail Problem.expected("delay SIREN TIME")
+    else =>
+      fail Problem.expected("a line that begins with tolerate, area, link, at, faulty or delay")
   }
 }
 
@@ -150,6 +155,12 @@ fn add_fault(edit plan: Scenario, name: Str, take fault: Fault) {
   if name == source_name { fail Problem.faulty_source }
   id = find_siren(plan, name)
   plan.faulty.get_or_insert(id, []).push(fault)
+}
+
+fn add_delay(edit plan: Scenario, name: Str, delay: Duration) {
+  id = find_siren(plan, name)
+  if plan.delays.has(id) { fail Problem.delay_repeated(name) }
+  plan.delays[id] = delay
 }
 
 fn find_siren(plan: Scenario, name: Str) -> RelayId {

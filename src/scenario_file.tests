@@ -1,5 +1,5 @@
 import random
-import ./samples { cancellation, random_attack, warning }
+import ./samples { cancellation, random_attack, random_delays, warning }
 
 const sample = """
   tolerate 1  # a comment
@@ -140,6 +140,9 @@ test "a scenario reads back as written, whichever end names a link, and however 
     for fault in faults { lines.push("faulty s{id} {fault_text(fault)}") }
   }
 
+  plan.delays = random_delays(edit rng, plan.sites.size)
+  for id, delay in plan.delays { lines.push("delay s{id} {delay.ms()}ms") }
+
   expect parse(lines.join("\n")) == plan
 }
 
@@ -229,6 +232,22 @@ test "a fault has to be a known one, of a known siren" {
   expect problem_with("faulty elm silent") == :unknown_siren("elm")
   rest = each("", "ash", "ash melts", "ash garbles text", "ash holds warnings", "ash forges")
   expect problem_with("faulty {rest}") is some(:expected(_))
+}
+
+test "a delay needs one declared siren and one time" {
+  expect problem_with("delay elm 5s\narea ridge elm") == :unknown_siren("elm")
+  for word in ["-1s", "30", "soon"] { expect problem_with("delay ash {word}") == :bad_time(word) }
+  for rest in ["", "ash", "5s", "ash 1m 30s"] {
+    expect problem_with("delay {rest}") == :expected("delay SIREN TIME")
+  }
+}
+
+test "a siren has at most one delay, even if that's 0s" {
+  lines = "delay ash {each("0s", "5s")}\ndelay ash {each("0s", "5s")}"
+  expect parse("{sample}\n{lines}") fails Mistake {
+    line_number: some(11),
+    problem: :delay_repeated("ash"),
+  }
 }
 
 test "the fault limit has no default" {
