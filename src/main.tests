@@ -550,3 +550,138 @@ test "a survey and --links-for answer as they would without delays" with scenari
     expect advice.exit_code == 0 and run_command("--links-for farm", input: input) == advice
   })
 }
+
+test "a siren sounds its delay after it accepts a warning" with scenarios {
+  input = """
+    tolerate 1
+    area ridge ash birch dam farm
+    delay ash 10s
+    link source ash birch
+    link dam ash birch farm
+    at 0s warning ridge 1 "Leave now"
+    delay birch 0s
+    delay dam 30s
+    delay farm 1m
+    """
+  output = """
+    Fault limit 1: a siren that can't hear the source needs 2 independent routes.
+    Faulty relays: 0, which is within the limit.
+
+    Sirens
+      ash    ridge  SOUNDING  sounded warning 1 at 10.733s
+      birch  ridge  SOUNDING  sounded warning 1 at 568ms
+      dam    ridge  SOUNDING  sounded warning 1 at 31.185s
+      farm   ridge  quiet     lacked routes for warning 1
+
+    Issued at 0s: warning 1 for ridge, "Leave now"
+      ash    accepted at 733ms   source > ash
+      birch  accepted at 568ms   source > birch
+      dam    accepted at 1.185s  source > ash > dam
+                                 source > birch > dam
+      farm   only 1 of 2 routes  source > birch > dam > farm
+    """
+  with_tool(() => expect_report(input, "{output}\n"))
+}
+
+test "neither relaying nor a cancellation waits" with scenarios {
+  input = """
+    {hamlet}
+    delay dam 30s
+    delay ash 1h
+    at 0s warning ridge 1 "Leave now"
+    at 2h cancellation ridge 1 "All clear"
+    """
+  output = """
+    Fault limit 1: a siren that can't hear the source needs 2 independent routes.
+    Faulty relays: 0, which is within the limit.
+
+    Sirens
+      ash    valley  quiet
+      birch  valley  quiet
+      dam    ridge   quiet  sounded warning 1 at 31.617s, obeyed cancellation 1 at 2h0m1.588s
+      farm   ridge   quiet  lacked routes for warning 1, lacked routes for cancellation 1
+
+    Issued at 0s: warning 1 for ridge, "Leave now"
+      ash    accepted at 731ms   source > ash
+      birch  accepted at 351ms   source > birch
+      dam    accepted at 1.617s  source > ash > dam
+                                 source > birch > dam
+      farm   only 1 of 2 routes  source > birch > dam > farm
+
+    Issued at 2h0m0s: cancellation 1 for ridge, "All clear"
+      ash    accepted at 2h0m0.856s  source > ash
+      birch  accepted at 2h0m0.983s  source > birch
+      dam    accepted at 2h0m1.588s  source > ash > dam
+                                     source > birch > dam
+      farm   only 1 of 2 routes      source > ash > dam > farm
+    """
+  with_tool(() => {
+    expect run_command("--seed 7", input: input) == CommandResult { stdout: "{output}\n" }
+  })
+}
+
+test "each warning waits in full, even if the horn is already going" with scenarios {
+  input = """
+    tolerate 0
+    area ridge dam
+    link source dam
+    delay dam 45s
+    at 0s warning ridge 1 "Watch and act"
+    at 20s warning ridge 2 "Leave now"
+    at 5m warning ridge 3 "Take shelter"
+    """
+  output = """
+    Fault limit 0: a siren that can't hear the source needs 1 independent route.
+    Faulty relays: 0, which is within the limit.
+
+    Sirens
+      dam  ridge  SOUNDING  sounded warning 1 at 45.733s, sounded warning 2 at 1m5.568s, sounded warning 3 at 5m45.617s
+
+    Issued at 0s: warning 1 for ridge, "Watch and act"
+      dam  accepted at 733ms  source > dam
+
+    Issued at 20s: warning 2 for ridge, "Leave now"
+      dam  accepted at 20.568s  source > dam
+
+    Issued at 5m0s: warning 3 for ridge, "Take shelter"
+      dam  accepted at 5m0.617s  source > dam
+    """
+  with_tool(() => expect_report(input, "{output}\n"))
+}
+
+test "events come in the order of their times, and a faulty siren's delay is unused"
+    with scenarios {
+  input = """
+    {hamlet}
+    delay dam 2m
+    delay birch 5s
+    faulty birch holds warnings 1s
+    at 0s warning ridge 1 "Watch and act"
+    at 0s warning ridge 2 "Leave now"
+    """
+  output = """
+    Fault limit 1: a siren that can't hear the source needs 2 independent routes.
+    Faulty relays: 1, which is within the limit.
+
+    Sirens
+      ash    valley  quiet
+      birch  valley  faulty
+      dam    ridge   SOUNDING  ignored outdated warning 1 at 2.301s, sounded warning 2 at 2m1.496s
+      farm   ridge   quiet     lacked routes for warning 1, lacked routes for warning 2
+
+    Issued at 0s: warning 1 for ridge, "Watch and act"
+      ash   accepted at 791ms   source > ash
+      dam   accepted at 2.301s  source > ash > dam
+                                source > birch (faulty) > dam
+      farm  only 1 of 2 routes  source > ash > dam > farm
+
+    Issued at 0s: warning 2 for ridge, "Leave now"
+      ash   accepted at 891ms   source > ash
+      dam   accepted at 1.496s  source > ash > dam
+                                source > birch (faulty) > dam
+      farm  only 1 of 2 routes  source > ash > dam > farm
+    """
+  with_tool(() => {
+    expect run_command("--seed 6", input: input) == CommandResult { stdout: "{output}\n" }
+  })
+}

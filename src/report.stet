@@ -2,6 +2,7 @@
 import time
 import unicode
 import ./evidence
+import ./horn
 import ./network { are_as_declared, is_as_declared }
 import ./notice { Notice }
 import ./route { Route }
@@ -68,7 +69,8 @@ fn summary_row(plan: Scenario, siren: Siren) -> List<Text> {
   name = plan.sites[siren.id].name
   if plan.faulty.has(siren.id) { return [name, siren.area, "faulty"] }
 
-  var events = siren.accepted.filter_map(acceptance => event_text(plan, acceptance))
+  var events = horn.timeline(siren.accepted, plan.delay_of(siren.id))
+    .filter_map(event => event_text(plan, siren.accepted[event.cause], event.micros))
   for issue in plan.issues {
     notice = issue.notice
     if notice.area == siren.area and siren.acceptance_of(notice) is none {
@@ -80,17 +82,26 @@ fn summary_row(plan: Scenario, siren: Siren) -> List<Text> {
   [name, siren.area, state, events.join(", ")]
 }
 
-fn event_text(plan: Scenario, acceptance: Acceptance) -> Text? {
+fn event_text(plan: Scenario, acceptance: Acceptance, micros: Int) -> Text? {
   notice = acceptance.notice
   was_issued = plan.issues.any(issue => issue.notice == notice and issue.at <= acceptance.at)
   cause = if was_issued { notice.label() } else { "FALSE {notice.label()}" }
-  at = time.format_duration(acceptance.at)
+  at = time_text(micros)
   match acceptance.effect {
     :sounded => "sounded {cause} at {at}"
     :silenced => "obeyed {cause} at {at}"
     :superseded => "ignored outdated {cause} at {at}"
     :other_area => none
   }
+}
+
+// Writes a time as `time.format_duration` does, even if it's too large for a Duration.
+fn time_text(micros: Int) -> Text {
+  if Duration.checked_from_micros(micros) is some(length) { return time.format_duration(length) }
+
+  hour = 1h.micros()
+  past_one = time.format_duration(1h + (micros % hour) * 1us)
+  "{micros / hour}h{past_one.trim_prefix("1h")}"
 }
 
 fn notice_section(plan: Scenario, sirens: [Siren], origin: Str, notice: Notice) -> Text {

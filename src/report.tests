@@ -1,6 +1,6 @@
 // These tests read the reports of random runs, as a user would, and set them beside the sirens.
 import random
-import ./samples { cancellation, random_attack, random_plan, warning }
+import ./samples { cancellation, random_attack, random_delays, random_plan, warning }
 import ./scenario { Scheduled }
 import ./scenario_file
 
@@ -194,4 +194,74 @@ test "the heading has the limit and the faulty relays, and notices come in the o
     "Issued at 5s: warning 1 for ridge, \"First\"",
     "Issued at 1m0s: warning 2 for ridge, \"Second\"",
   ]
+}
+
+// Notices come thick and fast, so that they overtake each other and often arrive during a wait.
+fn busy_attack(seed: Int) -> Scenario {
+  var rng = random.new(seed), plan = Scenario { ..varied_attack(seed), issues: [] }, at = 0s
+  for notice in [warning(1), cancellation(1), warning(2), cancellation(2), warning(3)] {
+    at += rng.below(3) * 400ms
+    if rng.chance(0.7) { plan.issues.push(Scheduled { at, notice }) }
+  }
+
+  plan
+}
+
+// A model that works on the words alone: it turns a prompt siren's line into a delayed one's.
+fn delayed_row(row: Str, delay: Duration) -> Text {
+  words = row.words().list()
+  parts = words[3..].join(" ").split(',').map(part => copy part.trim())
+  var timed = List<(Duration, Text, Int)>()
+  for part in parts {
+    (deed, some(printed_time)) = part.cut_text(" at ") else continue
+    when = time.parse_duration(printed_time) else panic("an event ends with its time")
+    number = deed.words().last()?.to_int() else panic("a deed ends with its notice's number")
+    timed.push((if deed.starts_with("sounded") { when + delay } else { when }, deed, number))
+  }
+
+  var events = List<Text>(), cancelled = -1
+  for (when, deed, number) in timed.sorted_by(event => event.0) {
+    if deed.contains("cancellation") { cancelled = max(cancelled, number) }
+    if deed.starts_with("sounded") and number <= cancelled { continue }
+    events.push("{deed} at {time.format_duration(when)}")
+  }
+
+  events.append(parts.filter(part => part.starts_with("lacked")))
+  "{words[..3].join(" ")} {events.join(", ")}".trim_end()
+}
+
+test "delays put off the soundings, and change nothing else in the report" (seed: Int) {
+  plan = if each(false, true) { echoing_attack(seed) } else { busy_attack(seed) }
+  var rng = random.new(seed)
+  staggered = Scenario { ..plan, delays: random_delays(edit rng, plan.sites.size) }
+  prompt = describe(plan, network.run(plan, seed))
+  delayed = describe(staggered, network.run(staggered, seed))
+
+  rows = lines_below(delayed, "Sirens")
+  for id, row in lines_below(prompt, "Sirens") {
+    expect rows[id]
+      == if staggered.delays.get(id) is some(delay) and delay > 0s {
+        delayed_row(row, delay)
+      } else {
+        row
+      }
+  }
+
+  expect other_sections(delayed) == other_sections(prompt)
+}
+
+fn other_sections(output: Str) -> List<Str> {
+  output.split_text("\n\n").filter(part => not part.starts_with("Sirens"))
+}
+
+test "a wait that ends past the largest time that can be written isn't cut short" {
+  plan = scenario_file.parse("""
+    tolerate 0
+    area ridge dam
+    link source dam
+    delay dam 320255973h
+    at 320255973h warning ridge 1 "Leave now"
+    """)
+  expect lines_below(describe(plan, network.run(plan, 1)), "Sirens")
+    == ["dam ridge SOUNDING sounded warning 1 at 640511946h0m0.733s"]
 }

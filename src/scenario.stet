@@ -19,6 +19,8 @@ pub data Scenario {
 
 pub fn Scenario.is_within_limit(self) -> Bool { @faulty.size <= @fault_limit }
 
+pub fn Scenario.delay_of(self, id: RelayId) -> Duration { @delays.get(id) else 0s }
+
 pub spec fn Scenario.faulty_send_nothing(self) -> Bool {
   every _, faults in @faulty { fault.sends_nothing(faults) }
 }
