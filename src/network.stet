@@ -13,6 +13,7 @@ import ./siren { Message, Siren, enough_routes_convince, recorded }
 pub fn run(plan: Scenario, seed: Int) -> List<Siren> {
   claim are_as_declared(plan, result)
   claim none_is_fooled(plan, result)
+  claim every siren in result { siren.accepted_in_time_order() }
 
   // A siren with enough healthy routes accepts every notice, within a second for each hop.
   claim every issue in plan.issues {
@@ -90,6 +91,10 @@ pub type Network { pub readonly plan: Scenario, air: Air, pub readonly sirens: L
   claim none_is_overdue(@plan, @air, @sirens)
   claim lies_are_traceable(@plan, @air, @sirens)
   claim notices_advance(@plan, @air, @sirens)
+  claim every siren in @sirens {
+    siren.accepted_in_time_order()
+      and every acceptance in siren.accepted { acceptance.at <= @air.now }
+  }
 
 // `withheld` has the copy that a faulty relay would now pass on, if it were healthy.
 pub type Step = quiet | delivered | withheld(RelayId, Outgoing)
@@ -142,6 +147,15 @@ pub fn Network.step(edit self) -> Step {
   spec earlier_sirens = @sirens
   arrival = @air.next() else return :quiet
   id = arrival.receiver
+
+  // What it held was traceable, and so is this copy. These two steps keep the proof quick.
+  prove every siren in @sirens { holds_traceable_routes(@plan, @air.now, siren) }
+  prove is_traceable(
+    @plan,
+    @air.now,
+    arrival.message.notice,
+    recorded(arrival.sender, arrival.message),
+  )
   reply = @sirens[id].hear(arrival.sender, arrival.message, @air.now)
   proof evidence_cannot_be_forged(@plan, @air.now, @sirens[id])
 

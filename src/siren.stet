@@ -86,6 +86,12 @@ pub spec fn Siren.has_accepted(self, notice: Notice) -> Bool {
   any acceptance in @accepted { acceptance.notice == notice }
 }
 
+pub spec fn Siren.accepted_in_time_order(self) -> Bool {
+  every at, later in @accepted {
+    every earlier in 0..at { @accepted[earlier].at <= later.at }
+  }
+}
+
 // It has a route for the notice that uses only these relays.
 pub spec fn Siren.knows(self, notice: Notice, relays: [RelayId]) -> Bool {
   has_stand_in(@routes_for(notice), relays)
@@ -144,6 +150,11 @@ pub fn Siren.hear(edit self, sender: Sender, message: Message, now: Duration) ->
       or (acceptance.notice == message.notice
         and acceptance.at == now
         and are_among(acceptance.evidence, @routes_for(message.notice)))
+  }
+
+  claim if (old self).accepted_in_time_order()
+      and every earlier in old @accepted { earlier.at <= now } {
+    @accepted_in_time_order()
   }
 
   // The horn changes only when a notice is accepted, and just as the acceptance records.
