@@ -6,8 +6,7 @@ import ./siren { Message, Siren }
 fn deeds(delay: Duration, heard: [(Duration, Notice)]) -> List<(Duration, Notice)> {
   var dam = Siren(0, "ridge", 0, 1)
   for (at, notice) in heard { _ = dam.hear(:source, Message { notice, crossed: [] }, at) }
-  timeline(dam.accepted, delay)
-    .map(event => (event.micros * 1us, copy dam.accepted[event.cause].notice))
+  timeline(dam, delay).map(event => (event.micros * 1us, copy dam.accepted[event.cause].notice))
 }
 
 test "a warning that's cancelled while it waits never sounds" {

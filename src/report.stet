@@ -11,6 +11,7 @@ import ./siren { Acceptance, Siren }
 
 pub fn describe(plan: Scenario, sirens: [Siren]) -> Text {
   proved require are_as_declared(plan, sirens)
+  proved require every siren in sirens { siren.accepted_in_time_order() }
 
   var sections: List<Text> = [
     heading(plan),
@@ -60,7 +61,7 @@ pub fn section(title: Str, rows: [List<Text>]) -> Text {
 }
 
 fn summary_row(plan: Scenario, siren: Siren) -> List<Text> {
-  proved require is_as_declared(plan, siren.id, siren)
+  proved require is_as_declared(plan, siren.id, siren), siren.accepted_in_time_order()
   claim result.size >= 3
     and result[0] == plan.sites[siren.id].name
     and result[1] == plan.sites[siren.id].area
@@ -69,7 +70,7 @@ fn summary_row(plan: Scenario, siren: Siren) -> List<Text> {
   name = plan.sites[siren.id].name
   if plan.faulty.has(siren.id) { return [name, siren.area, "faulty"] }
 
-  var events = horn.timeline(siren.accepted, plan.delay_of(siren.id))
+  var events = horn.timeline(siren, plan.delay_of(siren.id))
     .filter_map(event => event_text(plan, siren.accepted[event.cause], event.micros))
   for issue in plan.issues {
     notice = issue.notice

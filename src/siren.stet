@@ -51,6 +51,10 @@ pub type Siren {
       :other_area => acceptance.notice.area != @area
     }
   }
+  claim every acceptance in @accepted {
+    (if acceptance.effect == :sounded { acceptance.notice.kind == :warning })
+      and if acceptance.effect == :silenced { acceptance.notice.kind == :cancellation }
+  }
 
 pub fn Siren.new(id: RelayId, area: Str, fault_limit: Size, relay_count: Size) -> Siren {
   Siren { id, area, fault_limit, relay_count }
