@@ -1,5 +1,6 @@
 // When a siren acts on the notices that it accepted. A horn has no effect on the radio, so its
 // waits are worked out after the run.
+import ./scenario { Scenario, numbers_agree_with_times }
 import ./siren { Acceptance, Siren }
 import ./notice { Notice }
 
@@ -99,4 +100,49 @@ spec fn cancels(all_clear: Notice, warning: Notice) -> Bool {
   all_clear.kind == :cancellation
     and all_clear.area == warning.area
     and all_clear.number >= warning.number
+}
+
+// The first harm: a horn that starts after the all clear, for a warning that the all clear covers
+// or that was issued before it.
+pub proof fn no_wait_undoes_a_cancellation(
+  plan: Scenario,
+  siren: Siren,
+  delay: Duration,
+  events: [Event],
+) {
+  require is_timeline(siren, delay, events), numbers_agree_with_times(plan.issues)
+  claim every event in events {
+    warning = siren.accepted[event.cause]
+    every all_clear in siren.accepted {
+      if warning.effect == :sounded
+          and all_clear.notice.kind == :cancellation
+          and all_clear.notice.area == siren.area
+          and all_clear.at.micros() < event.micros {
+        warning.notice.number > all_clear.notice.number
+          and not plan.is_issued_before(warning.notice, all_clear.notice)
+      }
+    }
+  }
+}
+
+// The second: a siren that's called SOUNDING or quiet, though its events leave it the other way.
+pub proof fn horn_ends_as_reported(siren: Siren, delay: Duration, events: [Event]) {
+  require is_timeline(siren, delay, events), siren.accepted_in_time_order(), delay >= 0s
+  claim siren.is_sounding() == any at, start in events {
+    siren.accepted[start.cause].effect == :sounded and every later in at + 1..events.size {
+      siren.accepted[events[later].cause].effect != :silenced
+    }
+  }
+}
+
+// With no delay, it acts on each notice for its area as it accepts it, and in that order.
+pub proof fn no_delay_changes_nothing(siren: Siren, events: [Event]) {
+  require is_timeline(siren, 0s, events), siren.accepted_in_time_order()
+  claim every cause, acceptance in siren.accepted {
+    (acceptance.effect != :other_area) == any event in events {
+      event.cause == cause and event.micros == acceptance.at.micros()
+    }
+  }
+
+  claim every at in 1..events.size { events[at - 1].cause < events[at].cause }
 }
