@@ -47,7 +47,8 @@ A *notice* is a warning or a cancellation. These rules are in [src/siren.stet](s
 3. Accept the notice if it came straight from the source, or once the routes that share no relay
    outnumber the fault limit.
 4. Sound while the highest-numbered notice accepted for this siren's area is a warning. If a warning
-   and a cancellation have the same number, the cancellation wins.
+   and a cancellation have the same number, the cancellation wins. A siren with a [delay](#delays)
+   waits before it sounds.
 
 So with a limit of f, a siren needs f + 1 independent routes through healthy relays, and 2f + 1
 routes make sure of that whichever relays fail.
@@ -114,7 +115,7 @@ took 15. `--links-for` took well under a second for either.
 
 ## Scenarios
 A scenario has one statement on each line, with quotes and `#` comments as in a shell. Declare a
-siren before you name it. Times look like `250ms`, `5s` or `1m30s`. [examples/](examples) has four
+siren before you name it. Times look like `250ms`, `5s` or `1m30s`. [examples/](examples) has five
 scenarios, each with its report or its survey.
 
 | Line | Meaning |
@@ -124,6 +125,7 @@ scenarios, each with its report or its survey.
 | `link dam source farm` | Links dam both ways to each of the others. `source` is the warning service. |
 | `at 0s warning ridge 1 "Leave now"` | The source issues warning number 1 for ridge. |
 | `at 1m cancellation ridge 1 "All clear"` | It cancels ridge's warnings up to number 1. |
+| `delay dam 30s` | Dam sounds each warning 30 seconds after accepting it. See [Delays](#delays). |
 | `faulty dam silent` | Dam passes nothing on. |
 | `faulty dam garbles text "Stay home"` | It overwrites the `text`, `area`, `number` or `kind` of what it passes on. |
 | `faulty dam hides route` | It pretends that it heard each copy from the source. |
@@ -151,6 +153,18 @@ but nothing is printed until the run is over, and two things grow exponentially 
   hadn't finished after three minutes. A chain of 1,000 takes under a second.
 - With a high limit, the combinations of routes to try. A mesh of 24 with a limit of 8 and eight
   garbling relays took 85 seconds.
+
+## Delays
+Neighbors that start together drown each other out, so a siren may be given one delay. With
+`delay dam 30s`, a warning that dam accepts at 1.02s is reported as `sounded warning 1 at 31.02s`.
+
+- Only the sounding waits. The siren accepts notices, passes them on and obeys cancellations at once.
+- Each warning waits the full delay, even if the horn is going or a newer warning has come.
+- A warning that's cancelled while it waits never sounds, and is left out of the siren's line, as in
+  [examples/staggered.report](examples/staggered.report).
+- A siren's line lists its events by time, and on a tie in the order of acceptance. SOUNDING or quiet
+  is how the horn ends up once every wait is over.
+- A delay is no fault, and makes no difference to a faulty siren or to a survey.
 
 ## What's proved and what's tested
 Proved of every network and seed, even if faulty relays send any message, with any route, to any
@@ -191,6 +205,14 @@ Proved of one siren, whatever it's sent ([src/siren.stet](src/siren.stet)):
   area with the same or a higher number. It forgets nothing that it has accepted, so the earlier
   warning can't undo a cancellation.
 
+Proved of the events that a siren's line is written from ([src/horn.stet](src/horn.stet)):
+- A warning that wasn't outdated when it was accepted sounds once, exactly the delay later, unless a
+  cancellation that covers it is accepted sooner. Every other event has the time of its acceptance.
+- No warning sounds at a later time than the siren accepted a cancellation for its area that has the
+  same or a higher number, or that was issued later.
+- The events are in order, and leave the horn going exactly when the siren ends up sounding.
+- With a delay of 0s, they're just the acceptances for its area, with their own times and order.
+
 Proved of what the report is made from ([src/report.stet](src/report.stet)):
 - A siren's row has its declared name and area, and says SOUNDING exactly when it's healthy and
   sounding.
@@ -216,6 +238,9 @@ Where the proofs stop:
   run that panics or never ends. They rely on the claims of Stet's own libraries.
 
 Only tested:
+- That delays change nothing about what's accepted, when or on what evidence, or about a survey. The
+  run and the survey never read them.
+- Looking up each siren's delay, and writing out its events.
 - That the evidence in a finished run with no faults follows real links.
 - That every link between the two lists does add a route, and which of several smallest bottlenecks
   is named. Random networks are compared with a model that tries every link and every set of relays.

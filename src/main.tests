@@ -45,6 +45,8 @@ const garbled: [u8] = embed "../examples/garbled.txt"
 const garbled_report: [u8] = embed "../examples/garbled.report"
 const late_warning: [u8] = embed "../examples/late-warning.txt"
 const late_warning_report: [u8] = embed "../examples/late-warning.report"
+const staggered: [u8] = embed "../examples/staggered.txt"
+const staggered_report: [u8] = embed "../examples/staggered.report"
 const too_many_faults: [u8] = embed "../examples/too-many-faults.txt"
 const too_many_faults_report: [u8] = embed "../examples/too-many-faults.report"
 
@@ -57,6 +59,7 @@ test "each example gives the report that's kept beside it" with scenarios {
   with_tool(() => {
     expect_report(garbled, garbled_report)
     expect_report(late_warning, late_warning_report)
+    expect_report(staggered, staggered_report)
     expect_report(too_many_faults, too_many_faults_report)
   })
 }
