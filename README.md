@@ -167,31 +167,33 @@ Neighbors that start together drown each other out, so a siren may be given one 
 - A delay is no fault, and makes no difference to a faulty siren or to a survey.
 
 ## What's proved and what's tested
+Here a siren is *well linked* if it's linked to the source, or has limit + 1 independent routes
+through healthy relays. It's *left sounding* if its horn is going once every wait is over.
+
 Proved of every network and seed, even if faulty relays send any message, with any route, to any
 siren at any time ([src/network.stet](src/network.stet)):
 - While faulty relays stay within the limit, no healthy siren accepts a notice unless the source has
   already issued it.
-- However many are faulty, a siren that's linked to the source, or has limit + 1 independent routes
-  through healthy relays, accepts every notice before the air goes quiet. It takes at most a second
-  for each hop of the longest of those routes.
-- Each siren is the one that the scenario declared at its place, with that area and the stated limit.
+- However many are faulty, a well-linked siren accepts every notice that the source issues. It takes
+  at most a second for each hop of the longest of those routes.
+- The run has just the sirens that were declared, each with its own area and the stated limit.
 
-Proved of a finished run, with the faults above and within the limit:
+Proved of a finished run that's within the limit, with any faults that a scenario can list:
 - No siren is left sounding in an area for which the source issued no warning.
-- A siren with such routes is left sounding exactly when the source issued a warning for its area,
+- A well-linked siren is left sounding exactly when the source issued a warning for its area,
   and no cancellation for that area with the same or a higher number.
 
 Proved of a finished run in which the faulty relays, if any, are silent and forge nothing:
-- A siren without such routes accepts nothing.
+- A siren that isn't well linked accepts nothing.
 
 Proved of every run that the command reports, within the limit ([src/main.stet](src/main.stet)):
-- Once a siren has accepted a cancellation for its area, it never starts sounding, and isn't left
-  sounding, for a warning that was issued at an earlier time.
+- Once a siren has accepted a cancellation for its area, no warning that was issued before that
+  cancellation starts its horn, or leaves it sounding.
 - No siren ignores a notice as outdated because of one that was issued at an earlier time.
 
 Proved of reading a scenario ([src/scenario_file.stet](src/scenario_file.stet)):
 - If it's accepted, its numbers agree with its times.
-- Adding a notice fails as out of order only if it and those above it really break that rule. Which
+- A notice is refused as out of order only if it and those above it really break that rule. Which
   line and which notices the message names is only tested.
 
 Proved of one siren, whatever it's sent ([src/siren.stet](src/siren.stet)):
@@ -201,21 +203,21 @@ Proved of one siren, whatever it's sent ([src/siren.stet](src/siren.stet)):
   any other and hands it on unaltered, with the sender added, unless it has a route that uses only
   relays that this one does. It drops a route only for one that can take its place.
 - A copy counts only toward the notice with exactly its kind, area, number and text.
-- It's sounding exactly when it has accepted a warning for its area, and no cancellation for that
+- It's left sounding exactly when it has accepted a warning for its area, and no cancellation for that
   area with the same or a higher number. It forgets nothing that it has accepted, so the earlier
   warning can't undo a cancellation.
 
 Proved of the events that a siren's line is written from ([src/horn.stet](src/horn.stet)):
-- A warning that wasn't outdated when it was accepted sounds once, exactly the delay later, unless a
-  cancellation that covers it is accepted sooner. Every other event has the time of its acceptance.
-- No warning sounds at a later time than the siren accepted a cancellation for its area that has the
-  same or a higher number, or that was issued later.
-- The events are in order, and leave the horn going exactly when the siren ends up sounding.
-- With a delay of 0s, they're just the acceptances for its area, with their own times and order.
+- A warning for its area sounds once, exactly the delay after it's accepted, unless it was already
+  outdated or is cancelled during the wait. Every other event has the time of its acceptance.
+- After the siren accepts a cancellation for its area, no warning starts that has the same or a lower
+  number, or that was issued before the cancellation.
+- The events are in order, and end with the horn going exactly when the siren is left sounding.
+- With a delay of 0s, the siren acts on each notice for its area as it accepts it, and in that order.
 
 Proved of what the report is made from ([src/report.stet](src/report.stet)):
 - A siren's row has its declared name and area, and says SOUNDING exactly when it's healthy and
-  sounding.
+  left sounding.
 - A verdict of "accepted at" has the time and the routes of that acceptance. In "only 1 of 2 routes",
   the 1 is the most independent routes that the siren had, and it's too few. Writing the routes out,
   and putting each verdict beside the right siren and notice, are only tested.
@@ -228,12 +230,18 @@ follow from that check ([src/survey.stet](src/survey.stet)):
 - A direct or covered siren accepts every notice that the source issues, whichever further relays
   fail, up to the spare, and whatever their faults.
 - If the faulty relays are silent and forge nothing, a CUT OFF siren accepts nothing. Nor does an AT
-  RISK siren, once so many of its bottleneck's relays fail in that way that at most the limit are left.
-- A new link gives a siren no more routes unless it joins a name from each list.
+  RISK siren, if its bottleneck's relays fall silent too, until no more than the limit of them work.
+- A new link gives a siren no more routes unless it joins a name from each list of `--links-for`.
 
 Where the proofs stop:
-- They take the source to be honest, and the radio to be the simulated one. That is proved to name
-  each copy's true sender, to lose none, and to take from 100 ms to 1 s for a hop.
+- Accepting a warning isn't the same as sounding it. Over the limit, a forged cancellation can keep
+  even a well-linked, direct or covered siren quiet through a real warning.
+- A cancellation doesn't always stop a warning that's already sounding. If a siren has first
+  accepted a newer warning, it ignores the cancellation as outdated, and the old warning goes on
+  while the new one waits out the delay.
+- A printed route needn't follow real links. The part before a faulty relay may be a lie.
+- The proofs take the source to be honest, and the radio to be the simulated one. That is proved to
+  name each copy's true sender, to lose none, and to take from 100 ms to 1 s for a hop.
 - They don't show that the scenario that was read is the one that was written, and say nothing of a
   run that panics or never ends. They rely on the claims of Stet's own libraries.
 
