@@ -688,3 +688,130 @@ test "events come in the order of their times, and a faulty siren's delay is unu
     expect run_command("--seed 6", input: input) == CommandResult { stdout: "{output}\n" }
   })
 }
+
+test "a cancellation stops the horn at once, though a newer warning is waiting" with scenarios {
+  input = """
+    tolerate 0
+    area ridge dam
+    link source dam
+    delay dam 30s
+    at 0s warning ridge 1 "Leave now"
+    at 1m warning ridge 2 "Shelter"
+    at 1m cancellation ridge 1 "All clear"
+    """
+  output = """
+    Fault limit 0: a siren that can't hear the source needs 1 independent route.
+    Faulty relays: 0, which is within the limit.
+
+    Sirens
+      dam  ridge  SOUNDING  sounded warning 1 at 30.733s, obeyed cancellation 1 at 1m0.617s, sounded warning 2 at 1m30.568s
+
+    Issued at 0s: warning 1 for ridge, "Leave now"
+      dam  accepted at 733ms  source > dam
+
+    Issued at 1m0s: warning 2 for ridge, "Shelter"
+      dam  accepted at 1m0.568s  source > dam
+
+    Issued at 1m0s: cancellation 1 for ridge, "All clear"
+      dam  accepted at 1m0.617s  source > dam
+    """
+  with_tool(() => expect_report(input, "{output}\n"))
+}
+
+test "an outdated cancellation is ignored wherever it stops no horn" with scenarios {
+  input = """
+    tolerate 0
+    area ridge ash birch creek dam
+    link source ash birch creek dam
+    at 0s warning ridge 1 "Leave now"
+    at 1m warning ridge 3 "Shelter"
+    at 1m cancellation ridge 2 "All clear"
+    delay birch 1ms
+    delay creek 30s
+    delay dam 5m
+    """
+  output = """
+    Fault limit 0: a siren that can't hear the source needs 1 independent route.
+    Faulty relays: 0, which is within the limit.
+
+    Sirens
+      ash    ridge  SOUNDING  sounded warning 1 at 994ms, sounded warning 3 at 1m0.101s, ignored outdated cancellation 2 at 1m0.622s
+      birch  ridge  SOUNDING  sounded warning 1 at 216ms, sounded warning 3 at 1m0.4s, ignored outdated cancellation 2 at 1m0.484s
+      creek  ridge  SOUNDING  sounded warning 1 at 30.171s, obeyed cancellation 2 at 1m0.946s, sounded warning 3 at 1m30.204s
+      dam    ridge  SOUNDING  ignored outdated cancellation 2 at 1m0.621s, sounded warning 3 at 6m0.577s
+
+    Issued at 0s: warning 1 for ridge, "Leave now"
+      ash    accepted at 994ms  source > ash
+      birch  accepted at 215ms  source > birch
+      creek  accepted at 171ms  source > creek
+      dam    accepted at 207ms  source > dam
+
+    Issued at 1m0s: warning 3 for ridge, "Shelter"
+      ash    accepted at 1m0.101s  source > ash
+      birch  accepted at 1m0.399s  source > birch
+      creek  accepted at 1m0.204s  source > creek
+      dam    accepted at 1m0.577s  source > dam
+
+    Issued at 1m0s: cancellation 2 for ridge, "All clear"
+      ash    accepted at 1m0.622s  source > ash
+      birch  accepted at 1m0.484s  source > birch
+      creek  accepted at 1m0.946s  source > creek
+      dam    accepted at 1m0.621s  source > dam
+    """
+  with_tool(() => {
+    expect run_command("--seed 22", input: input) == CommandResult { stdout: "{output}\n" }
+  })
+}
+
+test "a horn is stopped only once, and on a tie the wait ends first" with scenarios {
+  input = """
+    tolerate 0
+    area ridge ash birch creek dam
+    link source ash birch creek dam
+    at 0s warning ridge 1 "Leave now"
+    at 1m warning ridge 3 "Shelter"
+    at 1m cancellation ridge 1 "All clear"
+    at 1m cancellation ridge 2 "All clear"
+    delay ash 289ms
+    delay birch 374ms
+    delay creek 30s
+    delay dam 60156ms
+    """
+  output = """
+    Fault limit 0: a siren that can't hear the source needs 1 independent route.
+    Faulty relays: 0, which is within the limit.
+
+    Sirens
+      ash    ridge  SOUNDING  sounded warning 1 at 990ms, sounded warning 3 at 1m0.396s, ignored outdated cancellation 2 at 1m0.396s, ignored outdated cancellation 1 at 1m0.416s
+      birch  ridge  SOUNDING  sounded warning 1 at 660ms, obeyed cancellation 2 at 1m0.523s, sounded warning 3 at 1m0.524s, ignored outdated cancellation 1 at 1m0.909s
+      creek  ridge  SOUNDING  sounded warning 1 at 30.422s, obeyed cancellation 2 at 1m0.548s, ignored outdated cancellation 1 at 1m0.931s, sounded warning 3 at 1m30.537s
+      dam    ridge  SOUNDING  sounded warning 1 at 1m0.36s, obeyed cancellation 2 at 1m0.36s, ignored outdated cancellation 1 at 1m0.654s, sounded warning 3 at 2m0.308s
+
+    Issued at 0s: warning 1 for ridge, "Leave now"
+      ash    accepted at 701ms  source > ash
+      birch  accepted at 286ms  source > birch
+      creek  accepted at 422ms  source > creek
+      dam    accepted at 204ms  source > dam
+
+    Issued at 1m0s: warning 3 for ridge, "Shelter"
+      ash    accepted at 1m0.107s  source > ash
+      birch  accepted at 1m0.15s   source > birch
+      creek  accepted at 1m0.537s  source > creek
+      dam    accepted at 1m0.152s  source > dam
+
+    Issued at 1m0s: cancellation 1 for ridge, "All clear"
+      ash    accepted at 1m0.416s  source > ash
+      birch  accepted at 1m0.909s  source > birch
+      creek  accepted at 1m0.931s  source > creek
+      dam    accepted at 1m0.654s  source > dam
+
+    Issued at 1m0s: cancellation 2 for ridge, "All clear"
+      ash    accepted at 1m0.396s  source > ash
+      birch  accepted at 1m0.523s  source > birch
+      creek  accepted at 1m0.548s  source > creek
+      dam    accepted at 1m0.36s   source > dam
+    """
+  with_tool(() => {
+    expect run_command("--seed 166", input: input) == CommandResult { stdout: "{output}\n" }
+  })
+}
