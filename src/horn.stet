@@ -1,12 +1,12 @@
 // When a siren acts on the notices that it accepted. A horn has no effect on the radio, so its
 // waits are worked out after the run.
 import ./scenario { Scenario, numbers_agree_with_times }
-import ./siren { Acceptance, Siren }
+import ./siren { Acceptance, Effect, Siren }
 import ./notice { Notice }
 
 // `cause` is a position among the siren's acceptances. The time is an Int because a long wait may
 // end past the largest Duration, and a sum of those would be clamped.
-pub data Event { micros: Int, cause: Size }
+pub data Event { micros: Int, cause: Size, effect: Effect }
 
 // Lists what it did about its own area's notices, by time and then in the order of acceptance.
 pub fn timeline(siren: Siren, delay: Duration) -> List<Event> {
@@ -30,12 +30,16 @@ pub fn timeline(siren: Siren, delay: Duration) -> List<Event> {
 
     invariant events.all_distinct(event => event.cause)
 
-    match acceptance.effect {
+    effect = acceptance.effect
+    match effect {
       :sounded => {
         due = acceptance.at.micros() + delay.micros()
-        if not is_cancelled_before(siren, cause, due) { events.push(Event { micros: due, cause }) }
+        if not is_cancelled_before(siren, cause, due) {
+          events.push(Event { micros: due, cause, effect })
+        }
       }
-      :silenced | :superseded => events.push(Event { micros: acceptance.at.micros(), cause })
+      :silenced | :superseded =>
+        events.push(Event { micros: acceptance.at.micros(), cause, effect })
       :other_area => {}
     }
   }
@@ -63,8 +67,35 @@ fn is_cancelled_before(siren: Siren, warning: Size, due: Int) -> Bool {
   false
 }
 
-// Each acceptance that's acted on has one event, at the right time and in the right place.
 pub spec fn is_timeline(siren: Siren, delay: Duration, events: [Event]) -> Bool {
+  is_schedule(siren, delay, events)
+    and every at in 0..events.size { has_right_effect(siren.accepted, events, at) }
+}
+
+// A cancellation is obeyed if it covers the warning that the horn is sounding at that moment. Any
+// other event has the effect that it would have had with no delay.
+spec fn has_right_effect(accepted: [Acceptance], events: [Event], at: Int) -> Bool {
+  event = events.get(at) else return false
+  acceptance = accepted.get(event.cause) else return false
+  stops_horn = any start in 0..at {
+    lasts_until(events, start, at)
+      and accepted.get(events[start].cause) is some(warning)
+      and cancels(acceptance.notice, warning.notice)
+  }
+
+  event.effect == if stops_horn { :silenced } else { acceptance.effect }
+}
+
+// The event at `start` starts a warning, and the horn is still sounding it just before the one at
+// `end`, since it has neither started another nor obeyed a cancellation.
+spec fn lasts_until(events: [Event], start: Int, end: Int) -> Bool {
+  0 <= start < end <= events.size
+    and events[start].effect == :sounded
+    and every between in start + 1..end { events[between].effect is not :sounded | :silenced }
+}
+
+// Each acceptance that's acted on has one event, at the right time and in the right place.
+spec fn is_schedule(siren: Siren, delay: Duration, events: [Event]) -> Bool {
   (every event in events {
     is_on_time(siren.accepted, delay, event) and is_acted_on(siren.accepted, delay, event.cause)
   })
@@ -114,7 +145,7 @@ pub proof fn no_wait_undoes_a_cancellation(
   claim every event in events {
     warning = siren.accepted[event.cause]
     every all_clear in siren.accepted {
-      if warning.effect == :sounded
+      if event.effect == :sounded
           and all_clear.notice.kind == :cancellation
           and all_clear.notice.area == siren.area
           and all_clear.at.micros() < event.micros {
@@ -125,13 +156,41 @@ pub proof fn no_wait_undoes_a_cancellation(
   }
 }
 
-// The second: a siren that's called SOUNDING or quiet, though its events leave it the other way.
+// The second: a horn that goes on with a warning past an all clear that covers it. By then it has
+// stopped, or started another warning.
+pub proof fn no_warning_outlasts_its_cancellation(siren: Siren, delay: Duration, events: [Event]) {
+  require is_timeline(siren, delay, events)
+  claim every at, start in events {
+    every all_clear in siren.accepted {
+      if start.effect == :sounded
+          and cancels(all_clear.notice, siren.accepted[start.cause].notice) {
+        any later in at + 1..events.size {
+          events[later].effect is :silenced | :sounded
+            and events[later].micros <= all_clear.at.micros()
+        }
+      }
+    }
+  }
+}
+
+// The third: a horn that's stopped in the middle of a warning that nothing has cancelled.
+pub proof fn only_its_cancellation_stops_a_warning(siren: Siren, delay: Duration, events: [Event]) {
+  require is_timeline(siren, delay, events), siren.accepted_in_time_order(), delay >= 0s
+  claim every at, stop in events {
+    every start in 0..at {
+      if stop.effect == :silenced and lasts_until(events, start, at) {
+        cancels(siren.accepted[stop.cause].notice, siren.accepted[events[start].cause].notice)
+      }
+    }
+  }
+}
+
+// The fourth: a siren that's called SOUNDING or quiet, though its events leave it the other way.
 pub proof fn horn_ends_as_reported(siren: Siren, delay: Duration, events: [Event]) {
   require is_timeline(siren, delay, events), siren.accepted_in_time_order(), delay >= 0s
   claim siren.is_sounding() == any at, start in events {
-    siren.accepted[start.cause].effect == :sounded and every later in at + 1..events.size {
-      siren.accepted[events[later].cause].effect != :silenced
-    }
+    start.effect == :sounded
+      and every later in at + 1..events.size { events[later].effect != :silenced }
   }
 }
 
@@ -145,4 +204,5 @@ pub proof fn no_delay_changes_nothing(siren: Siren, events: [Event]) {
   }
 
   claim every at in 1..events.size { events[at - 1].cause < events[at].cause }
+  claim every event in events { event.effect == siren.accepted[event.cause].effect }
 }

@@ -71,7 +71,7 @@ fn summary_row(plan: Scenario, siren: Siren) -> List<Text> {
   if plan.faulty.has(siren.id) { return [name, siren.area, "faulty"] }
 
   var events = horn.timeline(siren, plan.delay_of(siren.id))
-    .filter_map(event => event_text(plan, siren.accepted[event.cause], event.micros))
+    .filter_map(event => event_text(plan, siren.accepted[event.cause], event))
   for issue in plan.issues {
     notice = issue.notice
     if notice.area == siren.area and siren.acceptance_of(notice) is none {
@@ -83,12 +83,12 @@ fn summary_row(plan: Scenario, siren: Siren) -> List<Text> {
   [name, siren.area, state, events.join(", ")]
 }
 
-fn event_text(plan: Scenario, acceptance: Acceptance, micros: Int) -> Text? {
+fn event_text(plan: Scenario, acceptance: Acceptance, event: horn.Event) -> Text? {
   notice = acceptance.notice
   was_issued = plan.issues.any(issue => issue.notice == notice and issue.at <= acceptance.at)
   cause = if was_issued { notice.label() } else { "FALSE {notice.label()}" }
-  at = time_text(micros)
-  match acceptance.effect {
+  at = time_text(event.micros)
+  match event.effect {
     :sounded => "sounded {cause} at {at}"
     :silenced => "obeyed {cause} at {at}"
     :superseded => "ignored outdated {cause} at {at}"
