@@ -1,9 +1,7 @@
 # Notes
 
 ## Open questions
-- What should a siren's line say of a warning that's cancelled while it waits out its delay? Sounding
-  it would break rules 4 and 8, so it never sounds. No wording was given for that, so the line leaves
-  the warning out. Its acceptance still shows in the warning's own section.
+None.
 
 ## Rules that must always hold
 A *notice* is a warning or a cancellation.
@@ -39,9 +37,11 @@ A *notice* is a warning or a cancellation.
 15. No siren sounds a warning sooner than its delay after accepting it.
 16. A siren with no delay, or one of `0s`, is reported as acting on each notice at the moment that it
     accepts it, in the order of acceptance.
+17. No horn starts, or goes on with, a warning after its siren has accepted a cancellation that covers
+    it.
 
 ## Other rules
-- A cancellation ends every warning for its area with the same or a lower number. An area has one
+- A cancellation *covers* every warning for its area with the same or a lower number. An area has one
   warning in force at a time, so two fires there can't be cancelled separately.
 - Evidence must reach back to the source, so no siren vouches for a notice in place of its routes.
 - The source is never faulty.

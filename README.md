@@ -160,6 +160,9 @@ Neighbors that start together drown each other out, so a siren may be given one 
 
 - Only the sounding waits. The siren accepts notices, passes them on and obeys cancellations at once.
 - Each warning waits the full delay, even if the horn is going or a newer warning has come.
+- A horn sounds the warning that it started last, until it obeys a cancellation. It obeys one that
+  covers that warning even if a newer warning is waiting, and that one still sounds on time. An
+  outdated cancellation that stops no horn is `ignored outdated`.
 - A warning that's cancelled while it waits never sounds, and is left out of the siren's line, as in
   [examples/staggered.report](examples/staggered.report).
 - A siren's line lists its events by time, and on a tie in the order of acceptance. SOUNDING or quiet
@@ -212,8 +215,11 @@ Proved of the events that a siren's line is written from ([src/horn.stet](src/ho
   outdated or is cancelled during the wait. Every other event has the time of its acceptance.
 - After the siren accepts a cancellation for its area, no warning starts that has the same or a lower
   number, or that was issued before the cancellation.
+- A horn never goes on with a warning after the siren accepts a cancellation that covers it, and no
+  other cancellation stops it. An outdated cancellation is obeyed only if it stops the horn.
 - The events are in order, and end with the horn going exactly when the siren is left sounding.
 - With a delay of 0s, the siren acts on each notice for its area as it accepts it, and in that order.
+  It obeys no outdated cancellation.
 
 Proved of what the report is made from ([src/report.stet](src/report.stet)):
 - A siren's row has its declared name and area, and says SOUNDING exactly when it's healthy and
@@ -236,9 +242,6 @@ follow from that check ([src/survey.stet](src/survey.stet)):
 Where the proofs stop:
 - Accepting a warning isn't the same as sounding it. Over the limit, a forged cancellation can keep
   even a well-linked, direct or covered siren quiet through a real warning.
-- A cancellation doesn't always stop a warning that's already sounding. If a siren has first
-  accepted a newer warning, it ignores the cancellation as outdated, and the old warning goes on
-  while the new one waits out the delay.
 - A printed route needn't follow real links. The part before a faulty relay may be a lie.
 - The proofs take the source to be honest, and the radio to be the simulated one. That is proved to
   name each copy's true sender, to lose none, and to take from 100 ms to 1 s for a hop.

@@ -13,11 +13,48 @@ pub fn timeline(siren: Siren, delay: Duration) -> List<Event> {
   proved require siren.accepted_in_time_order()
   claim is_timeline(siren, delay, result)
 
+  var events = schedule(siren, delay)
+  var start: Size? = none  // The event that started the warning that the horn is sounding.
+  spec planned = events
+  for at in 0..events.size {
+    invariant events.size == planned.size and every index, event in events {
+      event.micros == planned[index].micros and event.cause == planned[index].cause
+    }
+
+    invariant every later in at..events.size { events[later].effect == planned[later].effect }
+    invariant every earlier in 0..at { has_right_effect(siren.accepted, events, earlier) }
+    invariant if start is some(index) { lasts_until(events, index, at) }
+    invariant every index in 0..at {
+      if lasts_until(events, index, at) { start == index }
+    }
+
+    notice = siren.accepted[events[at].cause].notice
+    if start is some(index) and covers(notice, siren.accepted[events[index].cause].notice) {
+      events[at].effect = :silenced
+    }
+
+    match events[at].effect {
+      :sounded => start = at
+      :silenced => start = none
+      :superseded | :other_area => {}
+    }
+  }
+
+  events
+}
+
+// Puts the events in order, each with the effect that it would have had with no delay.
+fn schedule(siren: Siren, delay: Duration) -> List<Event> {
+  proved require siren.accepted_in_time_order()
+  claim is_schedule(siren, delay, result)
+  claim every event in result { event.effect == siren.accepted[event.cause].effect }
+
   accepted = siren.accepted
   var events = List<Event>()
   for cause, acceptance in accepted {
     invariant every event in events {
       event.cause < cause
+        and event.effect == accepted[event.cause].effect
         and is_on_time(accepted, delay, event)
         and is_acted_on(accepted, delay, event.cause)
     }
@@ -61,10 +98,14 @@ fn is_cancelled_before(siren: Siren, warning: Size, due: Int) -> Bool {
   waiting = siren.accepted[warning].notice
   for later in siren.accepted[warning + 1..] {
     if later.at.micros() >= due { break }
-    if later.notice.kind == :cancellation and later.notice.supersedes(waiting) { return true }
+    if covers(later.notice, waiting) { return true }
   }
 
   false
+}
+
+fn covers(notice: Notice, warning: Notice) -> Bool {
+  notice.kind == :cancellation and notice.supersedes(warning)
 }
 
 pub spec fn is_timeline(siren: Siren, delay: Duration, events: [Event]) -> Bool {
@@ -205,4 +246,24 @@ pub proof fn no_delay_changes_nothing(siren: Siren, events: [Event]) {
 
   claim every at in 1..events.size { events[at - 1].cause < events[at].cause }
   claim every event in events { event.effect == siren.accepted[event.cause].effect }
+
+  prove every at, event in events {
+    every other in 0..events.size { (other < at) == (events[other].cause < event.cause) }
+  }
+
+  // Whatever outdates a cancellation has already taken the horn from any warning that it covers.
+  prove every at, event in events {
+    every start in 0..at {
+      if siren.accepted[event.cause].effect == :superseded
+          and events[start].effect == :sounded
+          and cancels(
+            siren.accepted[event.cause].notice,
+            siren.accepted[events[start].cause].notice,
+          ) {
+        any between in events[start].cause + 1..event.cause {
+          siren.accepted[between].effect is :sounded | :silenced
+        }
+      }
+    }
+  }
 }

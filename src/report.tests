@@ -219,11 +219,21 @@ fn delayed_row(row: Str, delay: Duration) -> Text {
     timed.push((if deed.starts_with("sounded") { when + delay } else { when }, deed, number))
   }
 
-  var events = List<Text>(), cancelled = -1
+  var events = List<Text>(), cancelled = -1, sounding: Int? = none
   for (when, deed, number) in timed.sorted_by(event => event.0) {
-    if deed.contains("cancellation") { cancelled = max(cancelled, number) }
-    if deed.starts_with("sounded") and number <= cancelled { continue }
-    events.push("{deed} at {time.format_duration(when)}")
+    var event = "{deed} at {time.format_duration(when)}"
+    if deed.starts_with("sounded") {
+      if number <= cancelled { continue }
+      sounding = number
+    } else if deed.contains("cancellation") {
+      cancelled = max(cancelled, number)
+      if sounding is some(going) and going <= number {
+        event = event.replace("ignored outdated", "obeyed")
+        sounding = none
+      }
+    }
+
+    events.push(event)
   }
 
   events.append(parts.filter(part => part.starts_with("lacked")))

@@ -9,9 +9,10 @@ pub type Sender = source | relay(RelayId)
 // One copy of a notice. `crossed` lists the relays before its sender, if the sender is honest.
 pub data Message { notice: Notice, crossed: List<RelayId> }
 
-// What accepting a notice did to the horn. The last two leave it as it was.
+// What a notice does to the horn. The last two leave it as it was.
 pub type Effect = sounded | silenced | superseded | other_area
 
+// `effect` is for a siren with no delay. horn.stet works out what a delay makes of it.
 pub data Acceptance { notice: Notice, at: Duration, evidence: List<Route>, effect: Effect }
 
 pub type Siren {
@@ -33,7 +34,9 @@ pub type Siren {
 
   // The notice in force is the latest that was accepted for this area, in whatever order they came.
   claim if @in_force is some(latest) {
-    latest.area == @area and any acceptance in @accepted { acceptance.notice == latest }
+    latest.area == @area and any acceptance in @accepted {
+      acceptance.notice == latest and acceptance.effect is :sounded | :silenced
+    }
   }
   claim every acceptance in @accepted {
     if acceptance.notice.area == @area {
@@ -42,12 +45,14 @@ pub type Siren {
   }
 
   // A notice sounds the horn only if nothing that was accepted before supersedes it, and is ignored
-  // as outdated only if something does.
+  // as outdated only if one that came into force does.
   claim every at, acceptance in @accepted {
     is_outdated = any earlier in @accepted[..at] { earlier.notice.supersedes(acceptance.notice) }
     match acceptance.effect {
       :sounded | :silenced => acceptance.notice.area == @area and not is_outdated
-      :superseded => is_outdated
+      :superseded => any earlier in @accepted[..at] {
+        earlier.effect is :sounded | :silenced and earlier.notice.supersedes(acceptance.notice)
+      }
       :other_area => acceptance.notice.area != @area
     }
   }
