@@ -815,3 +815,28 @@ test "a horn is stopped only once, and on a tie the wait ends first" with scenar
     expect run_command("--seed 166", input: input) == CommandResult { stdout: "{output}\n" }
   })
 }
+
+// A run, a survey and --links-for all refuse it alike.
+fn expect_all_refuse(input: Str, message: Str) {
+  for args in ["", "--survey", "--links-for dam"] {
+    expect run_command(args, input: input)
+      == CommandResult { exit_code: 1, stderr: "sirens: {message}\n" }
+  }
+}
+
+test "a lone carriage return can't hide a warning in a comment" with scenarios {
+  input = """
+    tolerate 0
+    area ridge dam
+    link source dam
+    # The fire\rat 0s warning ridge 1 "Leave now"
+    """
+  message = "line 4: a carriage return is in the middle of the line"
+  with_tool(() => expect_all_refuse("{input}\n", message))
+}
+
+test "a lone carriage return can't run two lines together" with scenarios {
+  input = "tolerate 0\r\narea ridge dam\rarea valley farm\r\nlink source dam farm\r\n"
+  message = "line 2: a carriage return is in the middle of the line"
+  with_tool(() => expect_all_refuse(input, message))
+}
