@@ -30,6 +30,44 @@ test "each kind of line is read, with either line ending" {
   }
 }
 
+test "however its lines end, a scenario is read whole, or refused where two run together" (
+  seed: Int,
+) {
+  var rng = random.new(seed), text = "", first_joined: Int? = none
+  for index, line in sample.lines() {
+    comment = ["", " ", " # a note", " # 'open", " # \\"][rng.below(5)]
+    text.add(" {line}{comment}")
+    if rng.chance(0.9) {
+      text.add("\r".repeat(rng.below(3)) + "\n")
+    } else {
+      text.add("\r".repeat(rng.between(1, 3)))
+      if index + 1 < sample.lines().size { first_joined = first_joined else (index + 1) }
+    }
+  }
+
+  if first_joined is some(number) {
+    expect refusal_of(text) == "{number}: a carriage return is in the middle of the line"
+  } else {
+    expect parse(text) == parse(sample)
+  }
+}
+
+test "a carriage return anywhere inside a line comes before any other mistake on it" {
+  line = each("at 2m warning ridge 2 'Go now' ", "area coast \"open", "siren \u{1b}", " ")
+  at = each(0..line.size)
+  expect refusal_of("{sample}\n{line[..at]}\r{line[at..]}\r\n")
+    == "10: a carriage return is in the middle of the line"
+}
+
+// The line's number and the message.
+fn refusal_of(text: Str) -> Text? {
+  _ = parse(text) catch mistake {
+    return "{try mistake.line_number}: {mistake.problem.message()}"
+  }
+
+  none
+}
+
 fn problem_with(line: Str) -> Problem? {
   _ = parse("{sample}\n{line}") catch mistake {
     expect mistake.line_number == 10
