@@ -1,7 +1,9 @@
 # Notes
 
 ## Open questions
-None.
+- Should Unicode's other line breaks, such as U+0085 and U+2028, be refused in a comment? There they
+  hide what follows, as a carriage return would. Only carriage returns were to be refused, and every
+  other scenario was to keep its answer, so they're allowed.
 
 ## Rules that must always hold
 A *notice* is a warning or a cancellation.
@@ -55,6 +57,8 @@ A *notice* is a warning or a cancellation.
   as outdated, because a newer warning came first.
 - A cancellation that's accepted at the very moment a wait ends comes second: the warning sounds, and
   then the cancellation takes effect.
+- A carriage return in the middle of a line is reported before any other mistake on that line. A
+  scenario that isn't UTF-8 is refused as a whole, before any line is read.
 - In a `delay` line, a bad time is reported before an unknown name or a second delay.
 - Notice numbers are whole and start from 0. The source can't issue two warnings, or two
   cancellations, with the same area and number, or a notice for an area that has no sirens.

@@ -134,6 +134,9 @@ scenarios, each with its report or its survey.
 
 A relay may have several faults, and counts once toward the limit.
 
+Only line feeds divide the lines. Carriage returns are allowed at a line's end, and refused anywhere
+else, even in a comment or in quotes.
+
 Sirens go by numbers alone, so the numbers have to agree with the times. Of two notices that the
 source issues for one area at different times, the later must have a higher number, or be a
 cancellation with the same number as the earlier warning. Otherwise the scenario is refused, with

@@ -7,6 +7,7 @@ import ./route { RelayId }
 import ./scenario { Scenario, Scheduled, Site, numbers_agree_with_times, source_name }
 
 pub type Problem =
+  | stray_carriage_return
   | open_quote
   | unprintable
   | expected(Text)
@@ -26,6 +27,7 @@ pub type Problem =
 
 pub fn Problem.message(self) -> Text {
   match self {
+    :stray_carriage_return => "a carriage return is in the middle of the line"
     :open_quote => "a quote or an escape is left open"
     :unprintable => "a word has a control character in it"
     :expected(form) => "expected {form}"
@@ -64,6 +66,9 @@ pub fn parse(text: Str) -> Scenario {
 
 fn read_line(edit plan: Scenario, edit has_limit: Bool, line: Str) {
   claim if numbers_agree_with_times(old plan.issues) { numbers_agree_with_times(plan.issues) }
+
+  // An editor may show it as a line break, but shlex takes it for a blank or part of a comment.
+  if line.trim_end_chars("\r").has('\r') { fail Problem.stray_carriage_return }
 
   words = shlex.split(line, skip_comments: true) else fail Problem.open_quote
 
