@@ -840,3 +840,44 @@ test "a lone carriage return can't run two lines together" with scenarios {
   message = "line 2: a carriage return is in the middle of the line"
   with_tool(() => expect_all_refuse(input, message))
 }
+
+test "an unseen space can't put a siren in an area of its own" with scenarios {
+  area = each("ridge\u{a0}", "\"ridge \"")
+  input = """
+    tolerate 0
+    area ridge dam
+    link source dam
+    area {area} farm
+    link source farm
+    at 0s warning ridge 1 "Leave now"
+    """
+  message = "line 4: an area's name can't begin or end with a space"
+  with_tool(() => expect_all_refuse("{input}\n", message))
+}
+
+test "lines may end in carriage returns, and texts and garbled areas in spaces" with scenarios {
+  input = """
+    tolerate 1\r
+    # The fire\r
+    area "north ridge" dam farm\r\r
+    link source dam farm\r
+    link dam farm\r
+    faulty farm garbles area "north ridge "\r
+    at 0s warning "north ridge" 1 " Leave now "\r
+    """
+  output = """
+    Fault limit 1: a siren that can't hear the source needs 2 independent routes.
+    Faulty relays: 1, which is within the limit.
+
+    Sirens
+      dam   north ridge  SOUNDING  sounded warning 1 at 733ms
+      farm  north ridge  faulty
+
+    Issued at 0s: warning 1 for north ridge, " Leave now "
+      dam  accepted at 733ms  source > dam
+
+    Never issued: warning 1 for north ridge , " Leave now "
+      dam  only 1 of 2 routes  source > farm (faulty) > dam
+    """
+  with_tool(() => expect_report(input, "{output}\n"))
+}
