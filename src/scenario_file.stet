@@ -1,6 +1,7 @@
 // Reads a scenario from its text. README.md describes the format.
 import shlex
 import time
+import unicode
 import ./fault { Fault }
 import ./notice { Kind, Notice }
 import ./route { RelayId }
@@ -52,6 +53,15 @@ pub data Mistake { line_number: Int?, problem: Problem }
 
 pub fn parse(text: Str) -> Scenario {
   claim if succeeds { numbers_agree_with_times(result.issues) }
+
+  // Sirens whose areas look alike, but for the spaces around them, are in the same area.
+  claim if succeeds {
+    every one in result.sites {
+      every other in result.sites {
+        if unicode.trim(one.area) == unicode.trim(other.area) { one.area == other.area }
+      }
+    }
+  }
 
   var plan = Scenario { fault_limit: 0 }, has_limit = false
   for index, line in text.trim_prefix("\u{feff}").lines() {

@@ -91,6 +91,32 @@ test "a mistake is refused with its line" {
   expect problem_with("at -1s warning ridge 2 Go") == :bad_time("-1s")
 }
 
+// Unicode's white space, less the characters that no word may have.
+const spaces = " \u{a0}\u{1680}\u{2000}\u{2001}\u{2002}\u{2003}\u{2004}\u{2005}\u{2006}\u{2007}"
+  + "\u{2008}\u{2009}\u{200a}\u{202f}\u{205f}\u{3000}"
+
+test "an area is declared with no space at either end, though a liar's may have one" {
+  space = each(spaces.char_list())
+  expect problem_with("area 'north{space}ridge' elm") is none
+  for area in ["{space}coast", "coast{space}", "ridge{space}", "{space}"] {
+    // This comes before any mistake in the sirens' names.
+    for names in ["elm", "ash", "source", "a>b"] {
+      expect refusal_of("{sample}\narea '{area}' {names}")
+        == "10: an area's name can't begin or end with a space"
+    }
+
+    expect problem_with("area '{area}'") == :expected("area AREA SIREN...")
+    expect problem_with("at 2m warning '{area}' 2 Go") == :unknown_area(area)
+    expect problem_with("faulty ash garbles area '{area}'") is none
+    expect problem_with("faulty ash forges at 0s warning '{area}' 2 '{area}'") is none
+  }
+}
+
+test "white space that can't be printed is refused as a control character, in an area too" {
+  space = each("\t\u{b}\u{c}\u{85}\u{2028}\u{2029}".char_list())
+  expect problem_with("area 'ridge{space}' elm") == :unprintable
+}
+
 test "a number has to be whole and in range" {
   expect problem_with("at 0s warning ridge 0 Go") is none
   expect problem_with("at 2m warning ridge {Int.max_value()} Go") is none
