@@ -59,6 +59,8 @@ A *notice* is a warning or a cancellation.
   then the cancellation takes effect.
 - A carriage return in the middle of a line is reported before any other mistake on that line. A
   scenario that isn't UTF-8 is refused as a whole, before any line is read.
+- A quoted area that begins or ends with a tab, or other white space that no word may have, is refused
+  for its control character, since that check comes first.
 - In a `delay` line, a bad time is reported before an unknown name or a second delay.
 - Notice numbers are whole and start from 0. The source can't issue two warnings, or two
   cancellations, with the same area and number, or a notice for an area that has no sirens.

@@ -137,6 +137,11 @@ A relay may have several faults, and counts once toward the limit.
 Only line feeds divide the lines. Carriage returns are allowed at a line's end, and refused anywhere
 else, even in a comment or in quotes.
 
+An `area` line is refused if its area begins or ends with a space, including any Unicode white space.
+Spaces inside the name are allowed, and texts and what faulty relays forge or garble are exempt. Other
+misspelled areas aren't caught: `area rigde farm` puts farm in an area of its own, where it stays quiet
+through ridge's warnings. So does an unseen character that isn't white space, such as U+200B.
+
 Sirens go by numbers alone, so the numbers have to agree with the times. Of two notices that the
 source issues for one area at different times, the later must have a higher number, or be a
 cancellation with the same number as the earlier warning. Otherwise the scenario is refused, with
@@ -198,7 +203,8 @@ Proved of every run that the command reports, within the limit ([src/main.stet](
 - No siren ignores a notice as outdated because of one that was issued at an earlier time.
 
 Proved of reading a scenario ([src/scenario_file.stet](src/scenario_file.stet)):
-- If it's accepted, its numbers agree with its times.
+- If it's accepted, its numbers agree with its times, and no two of its areas differ only in the white
+  space around them.
 - A notice is refused as out of order only if it and those above it really break that rule. Which
   line and which notices the message names is only tested.
 

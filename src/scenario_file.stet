@@ -12,6 +12,7 @@ pub type Problem =
   | open_quote
   | unprintable
   | expected(Text)
+  | padded_area
   | bad_name(Text)
   | bad_number(Text)
   | bad_time(Text)
@@ -32,6 +33,7 @@ pub fn Problem.message(self) -> Text {
     :open_quote => "a quote or an escape is left open"
     :unprintable => "a word has a control character in it"
     :expected(form) => "expected {form}"
+    :padded_area => "an area's name can't begin or end with a space"
     :bad_name(word) => "'{word}' can't be a name, which is one word without '>'"
     :bad_number(word) => "'{word}' isn't a whole number, or is out of range"
     :bad_time(word) => "'{word}' isn't a time such as 0s, 250ms or 5m"
@@ -65,6 +67,8 @@ pub fn parse(text: Str) -> Scenario {
 
   var plan = Scenario { fault_limit: 0 }, has_limit = false
   for index, line in text.trim_prefix("\u{feff}").lines() {
+    invariant have_trimmed_areas(plan.sites)
+
     read_line(edit plan, edit has_limit, line) catch problem {
       fail Mistake { line_number: index + 1, problem }
     }
@@ -76,6 +80,7 @@ pub fn parse(text: Str) -> Scenario {
 
 fn read_line(edit plan: Scenario, edit has_limit: Bool, line: Str) {
   claim if numbers_agree_with_times(old plan.issues) { numbers_agree_with_times(plan.issues) }
+  claim if have_trimmed_areas(old plan.sites) { have_trimmed_areas(plan.sites) }
 
   // An editor may show it as a line break, but shlex takes it for a blank or part of a comment.
   if line.trim_end_chars("\r").has('\r') { fail Problem.stray_carriage_return }
@@ -107,7 +112,13 @@ fn read_line(edit plan: Scenario, edit has_limit: Bool, line: Str) {
   }
 }
 
+spec fn have_trimmed_areas(sites: [Site]) -> Bool {
+  every site in sites { unicode.trim(site.area) == site.area }
+}
+
 fn add_site(edit plan: Scenario, name: Str, area: Str) {
+  if unicode.trim(area) != area { fail Problem.padded_area }
+
   // The report writes a route as its names with '>' between them.
   if name.is_empty() or name.chars.any(c => c.is_space() or c == '>') {
     fail Problem.bad_name(name)
