@@ -55,3 +55,40 @@ test "too few links at the source or at the siren are always seen as a bottlenec
 
   expect have_bottleneck(routes, every_index(routes), links)
 }
+
+// Any of the ends may come first or last, so it takes nearly all of them to make a bottleneck.
+test "routes that compete for the same ends are counted without trying every combination" (
+  seed: Int,
+) {
+  var rng = random.new(seed), routes = List<Route>()
+  ends = each(2..26)
+  for one in 0..ends {
+    for other in 0..one {
+      middle = List.filled_by(rng.below(3), hop => Size(ends + 2 * routes.size + hop))
+      var relays: List<RelayId> = [one] + middle + [other]
+      if rng.chance(0.5) { relays.reverse() }
+      routes.push(Route(relays))
+    }
+  }
+
+  rng.shuffle(edit routes)
+  expect most_independent(routes).size == ends / 2
+}
+
+// A model of the search, which takes no shortcuts.
+fn first_choice(routes: [Route], count: Int) -> List<Route>? {
+  if count == 0 { return [] }
+  for at, first in routes {
+    rest = routes[at + 1..].filter(route => not route.relays.any(relay => first.relays.has(relay)))
+    if first_choice(rest, count - 1) is some(found) { return found + [first] }
+  }
+
+  none
+}
+
+test "no shortcut changes which routes are shown" (heard: FewRoutes) {
+  routes = heard.map(relays => route_of(relays))
+  best = most_independent(routes)
+  expect first_choice(routes, best.size) is some(found)
+    and sorted_relays(found) == sorted_relays(best)
+}
