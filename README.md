@@ -155,12 +155,18 @@ skip, and each area has its own. Notices issued at the same time never clash, an
 them. What faulty relays forge or garble is exempt.
 
 A run is meant for a small network, a mesh of about two dozen sirens. Larger ones aren't refused,
-but nothing is printed until the run is over, and two things grow exponentially in a mesh:
+but nothing is printed until the run is over, and three things grow exponentially in a mesh:
 - The routes worth keeping. Random meshes of 24 sirens took under a second, and those of 30 up to 20
   seconds. Two rows of 16, with each pair linked to the next, took 25 seconds, and a 7 by 7 grid
   hadn't finished after three minutes. A chain of 1,000 takes under a second.
-- With a high limit, the combinations of routes to try. A mesh of 24 with a limit of 8 and eight
-  garbling relays took 85 seconds.
+- With a high limit, the combinations of routes to try. The mesh of 24 in
+  [test/garblers.sh](test/garblers.sh), with as many relays garbling the text as the limit allows, took
+  at most 2 seconds with any limit from 1 to 11. So did 22 of 24 random meshes of that size, with
+  limits of 4 to 11 and as many garblers. But one took 8 seconds, one with a limit of 10 took 28, and
+  others may be slower still.
+- The false versions of a notice. Relays that garble different fields multiply the time and memory for
+  each notice, even with a low limit. One mesh of 24 with a limit of 4, four such relays and four
+  notices took 29 seconds and 262 MB, and 54 seconds on a busier machine.
 
 ## Delays
 Neighbors that start together drown each other out, so a siren may be given one delay. With
@@ -265,6 +271,7 @@ Only tested:
 - That every link between the two lists does add a route, and which of several smallest bottlenecks
   is named. Random networks are compared with a model that tries every link and every set of relays.
 - Writing out a survey's verdicts, counts and groups, and the two lists.
+- Which routes are shown, where several choices would do.
 - That a run or a survey ends, and does so without a panic.
 - That each listed fault does what the table says.
 - The rest of reading the scenario, the rest of the report, including its FALSE marks, and the exit

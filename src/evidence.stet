@@ -138,6 +138,7 @@ fn choose(routes: [Route], candidates: [Size], count: Size) -> List<Route>? {
   claim if result is none { falls_short(routes, candidates, count) }
 
   if count == 0 { return [] }
+  if lack_pairs_of_ends(routes, candidates, count) { return none }
   if have_bottleneck(routes, candidates, count - 1) { return none }
   for at, index in candidates {
     invariant if falls_short(routes, candidates[at..], count) {
@@ -216,5 +217,24 @@ fn have_few_ends(routes: [Route], candidates: [Size], width: Size) -> Bool {
 
   proof if firsts.size <= width { bottleneck_limits_routes(routes, candidates, firsts, width) }
   proof if lasts.size <= width { bottleneck_limits_routes(routes, candidates, lasts, width) }
+  true
+}
+
+// Each candidate begins and ends at different relays, and there are too few of those to give
+// `count` routes two each. No bottleneck shows that, when the same relays adjoin the source and the
+// siren.
+fn lack_pairs_of_ends(routes: [Route], candidates: [Size], count: Size) -> Bool {
+  require count > 0
+  claim if result { falls_short(routes, candidates, count) }
+
+  var ends = List<RelayId>()
+  for index in candidates {
+    [first, .., last] = routes[index].relays else return false
+    ends.push_unique(first)
+    ends.push_unique(last)
+    if first == last or ends.size >= 2 * count { return false }
+  }
+
+  proof pairs_limit_routes(routes, candidates, ends, count)
   true
 }

@@ -76,3 +76,33 @@ proof fn bottleneck_limits_routes(
     if others.size > width { one_route_is_healthy(others, width, picked) }
   }
 }
+
+spec fn crosses_two(route: Route, relays: [RelayId]) -> Bool {
+  any one in route.relays {
+    any other in route.relays { one != other and relays.has(one) and relays.has(other) }
+  }
+}
+
+// Independent routes would need two of the ends each.
+proof fn pairs_limit_routes(routes: [Route], candidates: [Size], ends: [RelayId], count: Int) {
+  require ends.size < 2 * count
+  require every index in candidates { index < routes.size and crosses_two(routes[index], ends) }
+  claim falls_short(routes, candidates, count)
+
+  prove every others: List<Route> {
+    if is_choice(routes, candidates, others) { others.size < count }
+  } by {
+    each_route_takes_two(others, ends)
+  }
+}
+
+proof fn each_route_takes_two(routes: [Route], relays: [RelayId]) {
+  require are_independent(routes), every route in routes { crosses_two(route, relays) }
+  claim 2 * routes.size <= relays.size
+
+  if routes.last() is some(last) {
+    rest = relays.filter(relay => not last.relays.has(relay))
+    prove rest.size <= relays.size - 2
+    each_route_takes_two(routes[..routes.size - 1], rest)
+  }
+}
