@@ -17,10 +17,6 @@ pub fn timeline(siren: Siren, delay: Duration) -> List<Event> {
   var start: Size? = none  // The event that started the warning that the horn is sounding.
   spec planned = events
   for at in 0..events.size {
-    invariant events.size == planned.size and every index, event in events {
-      event.micros == planned[index].micros and event.cause == planned[index].cause
-    }
-
     invariant every later in at..events.size { events[later].effect == planned[later].effect }
     invariant every earlier in 0..at { has_right_effect(siren.accepted, events, earlier) }
     invariant if start is some(index) { lasts_until(events, index, at) }

@@ -102,7 +102,6 @@ proof fn each_route_takes_two(routes: [Route], relays: [RelayId]) {
 
   if routes.last() is some(last) {
     rest = relays.filter(relay => not last.relays.has(relay))
-    prove rest.size <= relays.size - 2
     each_route_takes_two(routes[..routes.size - 1], rest)
   }
 }
