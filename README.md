@@ -166,7 +166,7 @@ but nothing is printed until the run is over, and three things grow exponentiall
   others may be slower still.
 - The false versions of a notice. Relays that garble different fields multiply the time and memory for
   each notice, even with a low limit. One mesh of 24 with a limit of 4, four such relays and four
-  notices took 29 seconds and 262 MB, and 54 seconds on a busier machine.
+  notices took 29 seconds and 262 MB, and about 50 seconds on a slower machine.
 
 ## Delays
 Neighbors that start together drown each other out, so a siren may be given one delay. With
@@ -175,8 +175,8 @@ Neighbors that start together drown each other out, so a siren may be given one 
 - Only the sounding waits. The siren accepts notices, passes them on and obeys cancellations at once.
 - Each warning waits the full delay, even if the horn is going or a newer warning has come.
 - A horn sounds the warning that it started last, until it obeys a cancellation. It obeys one that
-  covers that warning even if a newer warning is waiting, and that one still sounds on time. An
-  outdated cancellation that stops no horn is `ignored outdated`.
+  *covers* that warning, by having the same or a higher number, even if a newer warning is waiting. That
+  one still sounds on time. An outdated cancellation that stops no horn is `ignored outdated`.
 - A warning that's cancelled while it waits never sounds, and is left out of the siren's line, as in
   [examples/staggered.report](examples/staggered.report).
 - A siren's line lists its events by time, and on a tie in the order of acceptance. SOUNDING or quiet
