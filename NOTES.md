@@ -1,50 +1,43 @@
 # Notes
 
 ## Open questions
-- Should Unicode's other line breaks, such as U+0085 and U+2028, be refused in a comment? There they
-  hide what follows, as a carriage return would. Only carriage returns were to be refused, and every
-  other scenario was to keep its answer, so they're allowed.
+There are none.
 
 ## Rules that must always hold
-A *notice* is a warning or a cancellation.
+A *notice* is a warning or a cancellation. A cancellation *covers* every warning for its area with the
+same or a lower number.
 
 1. While faulty relays stay within the stated limit, no healthy siren accepts a notice unless the
    source has already issued it.
 2. A siren accepts a notice only from the source itself, or along more routes than the limit, no two
-   of which share a relay.
-3. Copies count together only if their text, area and number match exactly, and a warning never
-   counts with a cancellation.
-4. An accepted cancellation can't be undone by the earlier warning.
-5. Once its waits are over, a siren sounds exactly when the latest notice that it has accepted for its
-   own area is a warning.
-6. A siren that has enough independent routes through healthy relays accepts every notice that the
+   of which share a relay. Copies count together only if their text, area and number match exactly,
+   and a warning never counts with a cancellation.
+3. A siren that has enough independent routes through healthy relays accepts every notice that the
    source issues, within a second for each hop, whatever the faulty relays do.
-7. When the report says that a siren had only so many routes, that's the most independent ones that
+4. Once its waits are over, a siren sounds exactly when the latest notice that it has accepted for its
+   own area is a warning.
+5. An accepted cancellation can't be undone by an earlier warning. Once a siren has accepted one, its
+   horn neither starts nor goes on with a warning that it covers. And in any scenario that the command
+   runs, while faulty relays stay within the limit, a healthy siren that has accepted one for its area
+   never afterwards sounds for a warning that was issued at an earlier time.
+6. In any scenario that the command runs, while faulty relays stay within the limit, no healthy siren
+   ignores a notice as outdated because of one that was issued at an earlier time.
+7. A scenario whose numbers agree with its times is never refused as out of order, however its
+   notices' lines are arranged.
+8. A delay changes nothing about which notices any siren accepts, when, or on what evidence. No siren
+   sounds a warning sooner than its delay after accepting it. One with no delay, or one of `0s`, is
+   reported as acting on each notice at the moment that it accepts it, in the order of acceptance.
+9. When the report says that a siren had only so many routes, that's the most independent ones that
    it had.
-8. In any scenario that the command runs, while faulty relays stay within the limit, a healthy siren
-   that has accepted a cancellation for its area never afterwards sounds for a warning that was
-   issued at an earlier time than that cancellation.
-9. In those same runs, no healthy siren ignores a notice as outdated because of one that was issued
-   at an earlier time.
-10. A scenario whose numbers agree with its times is never refused as out of order, however its
-    notices' lines are arranged.
-11. A siren that the survey calls direct or covered, and that stays healthy, accepts every notice that
-    the source issues, whichever further relays fail, up to the spare, and whatever they do.
-12. The survey calls no siren weak wrongly. If the faulty relays send nothing, a CUT OFF siren accepts
-    nothing. Nor does an AT RISK siren, once any of its named relays, as many as stated, are silent
-    too.
-13. One new link gives a siren another route exactly when it joins a name from each of the lists that
+10. The survey calls no siren strong or weak wrongly. A direct or covered siren that stays healthy
+    accepts every notice that the source issues, whichever further relays fail, up to the spare, and
+    whatever they do. If the faulty relays send nothing, a CUT OFF siren accepts nothing. Nor does an
+    AT RISK siren, once any of its named relays, as many as stated, are silent too.
+11. One new link gives a siren another route exactly when it joins a name from each of the lists that
     `--links-for` prints.
-14. Delays change nothing about which notices any siren accepts, when, or on what evidence.
-15. No siren sounds a warning sooner than its delay after accepting it.
-16. A siren with no delay, or one of `0s`, is reported as acting on each notice at the moment that it
-    accepts it, in the order of acceptance.
-17. No horn starts, or goes on with, a warning after its siren has accepted a cancellation that covers
-    it.
 
 ## Other rules
-- A cancellation *covers* every warning for its area with the same or a lower number. An area has one
-  warning in force at a time, so two fires there can't be cancelled separately.
+- An area has one warning in force at a time, so two fires there can't be cancelled separately.
 - Evidence must reach back to the source, so no siren vouches for a notice in place of its routes.
 - The source is never faulty.
 - Links delay and reorder copies, but lose none. A relay with a lossy radio counts as faulty.
@@ -57,6 +50,7 @@ A *notice* is a warning or a cancellation.
   as outdated, because a newer warning came first.
 - A cancellation that's accepted at the very moment a wait ends comes second: the warning sounds, and
   then the cancellation takes effect.
+- A comment runs to the line feed, and may contain Unicode's other line breaks.
 - A carriage return in the middle of a line is reported before any other mistake on that line. A
   scenario that isn't UTF-8 is refused as a whole, before any line is read.
 - A quoted area that begins or ends with a tab, or other white space that no word may have, is refused
