@@ -34,10 +34,23 @@ fn with_tool(scene: fn()) {
   scenarios.run(main, autostart: false, files: [("healthy", healthy)], scene)
 }
 
+// The command succeeds, and prints `output` and a newline, which a multi-line string leaves off.
+fn expect_output(args: Str, input: Str, output: Str) {
+  expect run_command(args, input: input) == CommandResult { stdout: "{output}\n" }
+}
+
+// A run, a survey and --links-for all refuse the scenario alike.
+fn expect_refusal(input: Str, message: Str) {
+  for args in ["", "--survey", "--links-for dam"] {
+    expect run_command(args, input: input)
+      == CommandResult { exit_code: 1, stderr: "sirens: {message}\n" }
+  }
+}
+
 test "the report says who sounded, on what evidence, and who lacked routes" with scenarios {
   with_tool(() => {
-    expect run_command("healthy") == CommandResult { stdout: "{healthy_report}\n" }
-    expect run_command("", input: healthy) == CommandResult { stdout: "{healthy_report}\n" }
+    expect_output("healthy", "", healthy_report)
+    expect_output("", healthy, healthy_report)
   })
 }
 
@@ -50,17 +63,16 @@ const staggered_report: [u8] = embed "../examples/staggered.report"
 const too_many_faults: [u8] = embed "../examples/too-many-faults.txt"
 const too_many_faults_report: [u8] = embed "../examples/too-many-faults.report"
 
-fn expect_report(example: [u8], expected: [u8]) {
-  expect run_command("", input: example.utf8_lossy())
-    == CommandResult { stdout: expected.utf8_lossy() }
-}
-
 test "each example gives the report that's kept beside it" with scenarios {
+  (example, report) = each(
+    (garbled, garbled_report),
+    (late_warning, late_warning_report),
+    (staggered, staggered_report),
+    (too_many_faults, too_many_faults_report),
+  )
   with_tool(() => {
-    expect_report(garbled, garbled_report)
-    expect_report(late_warning, late_warning_report)
-    expect_report(staggered, staggered_report)
-    expect_report(too_many_faults, too_many_faults_report)
+    expect run_command("", input: example.utf8_lossy())
+      == CommandResult { stdout: report.utf8_lossy() }
   })
 }
 
@@ -88,15 +100,8 @@ test "a seed repeats its run, and another seed gives another" with scenarios {
 
 test "a mistake in the scenario exits with 1, and one on the command line with 2" with scenarios {
   with_tool(() => {
-    expect run_command("", input: "tolerate 1\nlink source elm") == CommandResult {
-      exit_code: 1,
-      stderr: "sirens: line 2: no siren named 'elm' is declared above\n",
-    }
-
-    expect run_command("", input: "area ridge ash") == CommandResult {
-      exit_code: 1,
-      stderr: "sirens: no fault limit is stated, so add a line such as 'tolerate 1'\n",
-    }
+    expect_refusal("tolerate 1\nlink source elm", "line 2: no siren named 'elm' is declared above")
+    expect_refusal("area ridge ash", "no fault limit is stated, so add a line such as 'tolerate 1'")
 
     write_file("binary", [u8(0xff)])
     expect run_command("binary")
@@ -105,11 +110,6 @@ test "a mistake in the scenario exits with 1, and one on the command line with 2
       == CommandResult { exit_code: 2, stderr: "sirens: \"x\": no such file or folder\n" }
     expect run_command("healthy --seed many").exit_code == 2
   })
-}
-
-fn expect_refusal(input: Str, message: Str) {
-  expect run_command("", input: input)
-    == CommandResult { exit_code: 1, stderr: "sirens: {message}\n" }
 }
 
 test "a cancellation can't be numbered below an earlier warning" with scenarios {
@@ -214,7 +214,7 @@ test "notices may be written in any order, skip numbers and be numbered by area"
       ash    accepted at 2h0m0.164s  source > ash
       birch  accepted at 2h0m0.443s  source > birch
     """
-  with_tool(() => expect_report(input, "{output}\n"))
+  with_tool(() => expect_output("", input, output))
 }
 
 test "notices that are issued at the same time are ordered by their numbers" with scenarios {
@@ -238,7 +238,7 @@ test "notices that are issued at the same time are ordered by their numbers" wit
     Issued at 1m0s: cancellation 1 for ridge, "All clear"
       ash  accepted at 1m0.568s  source > ash
     """
-  with_tool(() => expect_report(input, "{output}\n"))
+  with_tool(() => expect_output("", input, output))
 }
 
 test "a forgery may have any number" with scenarios {
@@ -264,7 +264,7 @@ test "a forgery may have any number" with scenarios {
     Never issued: cancellation 1 for ridge, "All clear"
       ash  only 1 of 2 routes  source > birch (faulty) > ash
     """
-  with_tool(() => expect_report(input, "{output}\n"))
+  with_tool(() => expect_output("", input, output))
 }
 
 test "a reader that goes away ends the tool with 141" with scenarios {
@@ -287,10 +287,6 @@ test "a survey finds the weak sirens, whatever the notices and the seed" with sc
     with_notice = "{district.utf8_lossy()}at 0s warning ridge 1 Leave"
     expect run_command("--survey --seed 7", input: with_notice) == expected
   })
-}
-
-fn expect_survey(input: Str, output: Str) {
-  expect run_command("--survey", input: input) == CommandResult { stdout: "{output}\n" }
 }
 
 test "a survey names the bottleneck that cuts off the most, as declared" with scenarios {
@@ -322,20 +318,22 @@ test "a survey names the bottleneck that cuts off the most, as declared" with sc
     Bottlenecks
       birch ash > hut farm elm dam creek
     """
-  with_tool(() => expect_survey(input, output))
+  with_tool(() => expect_output("--survey", input, output))
 }
 
+// Each siren on the ridge hears some of the five in the valley, which all hear the source.
+const five_relays = """
+  tolerate 2
+  area valley ash birch creek dam elm
+  area ridge farm gully hut inn
+  link source ash birch creek dam elm
+  link farm ash birch creek dam elm
+  link gully ash birch creek dam
+  link hut ash birch elm
+  link inn ash birch creek
+  """
+
 test "groups of one size come in the order of their first sirens" with scenarios {
-  input = """
-    tolerate 2
-    area valley ash birch creek dam elm
-    area ridge farm gully hut inn
-    link source ash birch creek dam elm
-    link farm ash birch creek dam elm
-    link gully ash birch creek dam
-    link hut ash birch elm
-    link inn ash birch creek
-    """
   output = """
     Fault limit 2: a siren that can't hear the source needs 3 independent routes.
     Faulty relays: 0, which is within the limit.
@@ -357,19 +355,12 @@ test "groups of one size come in the order of their first sirens" with scenarios
       ash birch elm > hut
       ash birch creek > inn
     """
-  with_tool(() => expect_survey(input, output))
+  with_tool(() => expect_output("--survey", five_relays, output))
 }
 
 test "a faulty relay carries no route, and uses up one spare failure" with scenarios {
   input = """
-    tolerate 2
-    area valley ash birch creek dam elm
-    area ridge farm gully hut inn
-    link source ash birch creek dam elm
-    link farm ash birch creek dam elm
-    link gully ash birch creek dam
-    link hut ash birch elm
-    link inn ash birch creek
+    {five_relays}
     faulty elm holds warnings 5m
     faulty elm hides route
     """
@@ -393,7 +384,7 @@ test "a faulty relay carries no route, and uses up one spare failure" with scena
       ash birch > hut
       ash birch creek > inn
     """
-  with_tool(() => expect_survey(input, output))
+  with_tool(() => expect_output("--survey", input, output))
 }
 
 test "over the limit there's no spare, and with no route no bottleneck" with scenarios {
@@ -416,7 +407,7 @@ test "over the limit there's no spare, and with no route no bottleneck" with sce
       creek  ridge  covered
       dam    ridge  CUT OFF  0 of 1 routes
     """
-  with_tool(() => expect_survey(input, output))
+  with_tool(() => expect_output("--survey", input, output))
 }
 
 test "a survey takes the largest limit" with scenarios {
@@ -432,7 +423,7 @@ test "a survey takes the largest limit" with scenarios {
     Sirens
       ash  ridge  CUT OFF  0 of 144115188075855873 routes
     """
-  with_tool(() => expect_survey(input, output))
+  with_tool(() => expect_output("--survey", input, output))
 }
 
 test "a survey and --links-for refuse the scenarios that a run does" with scenarios {
@@ -457,40 +448,34 @@ const town = """
   faulty inn silent
   """
 
-fn links_result(name: Str, near: Str, far: Str) -> CommandResult {
-  title = "A new link gives {name} another route if it joins"
-  CommandResult { stdout: "{title}\n  one of: {near}\n  to one of: {far}\n" }
+fn advice(name: Str, near: Str, far: Str) -> Text {
+  "A new link gives {name} another route if it joins\n  one of: {near}\n  to one of: {far}"
 }
 
 test "--links-for gives every choice, even for a covered or an unlinked siren" with scenarios {
   with_tool(() => {
     write_file("town", town)
     write_file("district", district)
-    expect run_command("--links-for farm town")
-      == links_result("farm", "source creek", "farm gully hut")
-    expect run_command("--links-for dam district") == links_result("dam", "source", "dam gully hut")
-    expect run_command("--links-for inn district")
-      == links_result("inn", "source ash birch creek dam farm gully hut", "inn")
+    expect_output("--links-for farm town", "", advice("farm", "source creek", "farm gully hut"))
+    expect_output("--links-for dam district", "", advice("dam", "source", "dam gully hut"))
+
+    others = "source ash birch creek dam farm gully hut"
+    expect_output("--links-for inn district", "", advice("inn", others, "inn"))
   })
 }
 
 test "--links-for only says so of a faulty or a direct siren" with scenarios {
   with_tool(() => {
-    expect run_command("--links-for ash", input: district.utf8_lossy())
-      == CommandResult { stdout: "ash hears the source.\n" }
-    expect run_command("--links-for inn", input: town)
-      == CommandResult { stdout: "inn is faulty.\n" }
-    expect run_command("--links-for ash", input: "{town}\nfaulty ash hides route")
-      == CommandResult { stdout: "ash is faulty.\n" }
+    expect_output("--links-for ash", district.utf8_lossy(), "ash hears the source.")
+    expect_output("--links-for inn", town, "inn is faulty.")
+    expect_output("--links-for ash", "{town}\nfaulty ash hides route", "ash is faulty.")
   })
 }
 
 test "--links-for takes any name that a siren can have" with scenarios {
   name = each("-north", "Mühle")
-  with_tool(() => {
-    expect run_command("--links-for {name}", input: "tolerate 0\narea ridge {name}")
-      == links_result(name, "source", name)
-  })
+  input = "tolerate 0\narea ridge {name}"
+  with_tool(() => expect_output("--links-for {name}", input, advice(name, "source", name)))
 }
 
 test "a name that isn't a siren's exits with 2, and so do both options together" with scenarios {
@@ -548,9 +533,9 @@ test "a survey and --links-for answer as they would without delays" with scenari
       dam > farm
     """
   with_tool(() => {
-    expect_survey(input, output)
-    advice = run_command("--links-for farm", input: hamlet)
-    expect advice.exit_code == 0 and run_command("--links-for farm", input: input) == advice
+    expect_output("--survey", input, output)
+    prompt = run_command("--links-for farm", input: hamlet)
+    expect prompt.exit_code == 0 and run_command("--links-for farm", input: input) == prompt
   })
 }
 
@@ -583,7 +568,7 @@ test "a siren sounds its delay after it accepts a warning" with scenarios {
                                  source > birch > dam
       farm   only 1 of 2 routes  source > birch > dam > farm
     """
-  with_tool(() => expect_report(input, "{output}\n"))
+  with_tool(() => expect_output("", input, output))
 }
 
 test "neither relaying nor a cancellation waits" with scenarios {
@@ -618,9 +603,7 @@ test "neither relaying nor a cancellation waits" with scenarios {
                                      source > birch > dam
       farm   only 1 of 2 routes      source > ash > dam > farm
     """
-  with_tool(() => {
-    expect run_command("--seed 7", input: input) == CommandResult { stdout: "{output}\n" }
-  })
+  with_tool(() => expect_output("--seed 7", input, output))
 }
 
 test "each warning waits in full, even if the horn is already going" with scenarios {
@@ -649,7 +632,7 @@ test "each warning waits in full, even if the horn is already going" with scenar
     Issued at 5m0s: warning 3 for ridge, "Take shelter"
       dam  accepted at 5m0.617s  source > dam
     """
-  with_tool(() => expect_report(input, "{output}\n"))
+  with_tool(() => expect_output("", input, output))
 }
 
 test "events come in the order of their times, and a faulty siren's delay is unused"
@@ -684,9 +667,7 @@ test "events come in the order of their times, and a faulty siren's delay is unu
                                 source > birch (faulty) > dam
       farm  only 1 of 2 routes  source > ash > dam > farm
     """
-  with_tool(() => {
-    expect run_command("--seed 6", input: input) == CommandResult { stdout: "{output}\n" }
-  })
+  with_tool(() => expect_output("--seed 6", input, output))
 }
 
 test "a cancellation stops the horn at once, though a newer warning is waiting" with scenarios {
@@ -715,7 +696,7 @@ test "a cancellation stops the horn at once, though a newer warning is waiting" 
     Issued at 1m0s: cancellation 1 for ridge, "All clear"
       dam  accepted at 1m0.617s  source > dam
     """
-  with_tool(() => expect_report(input, "{output}\n"))
+  with_tool(() => expect_output("", input, output))
 }
 
 test "an outdated cancellation is ignored wherever it stops no horn" with scenarios {
@@ -758,9 +739,7 @@ test "an outdated cancellation is ignored wherever it stops no horn" with scenar
       creek  accepted at 1m0.946s  source > creek
       dam    accepted at 1m0.621s  source > dam
     """
-  with_tool(() => {
-    expect run_command("--seed 22", input: input) == CommandResult { stdout: "{output}\n" }
-  })
+  with_tool(() => expect_output("--seed 22", input, output))
 }
 
 test "a horn is stopped only once, and on a tie the wait ends first" with scenarios {
@@ -811,17 +790,7 @@ test "a horn is stopped only once, and on a tie the wait ends first" with scenar
       creek  accepted at 1m0.548s  source > creek
       dam    accepted at 1m0.36s   source > dam
     """
-  with_tool(() => {
-    expect run_command("--seed 166", input: input) == CommandResult { stdout: "{output}\n" }
-  })
-}
-
-// A run, a survey and --links-for all refuse it alike.
-fn expect_all_refuse(input: Str, message: Str) {
-  for args in ["", "--survey", "--links-for dam"] {
-    expect run_command(args, input: input)
-      == CommandResult { exit_code: 1, stderr: "sirens: {message}\n" }
-  }
+  with_tool(() => expect_output("--seed 166", input, output))
 }
 
 test "a lone carriage return can't hide a warning in a comment" with scenarios {
@@ -832,13 +801,13 @@ test "a lone carriage return can't hide a warning in a comment" with scenarios {
     # The fire\rat 0s warning ridge 1 "Leave now"
     """
   message = "line 4: a carriage return is in the middle of the line"
-  with_tool(() => expect_all_refuse("{input}\n", message))
+  with_tool(() => expect_refusal("{input}\n", message))
 }
 
 test "a lone carriage return can't run two lines together" with scenarios {
   input = "tolerate 0\r\narea ridge dam\rarea valley farm\r\nlink source dam farm\r\n"
   message = "line 2: a carriage return is in the middle of the line"
-  with_tool(() => expect_all_refuse(input, message))
+  with_tool(() => expect_refusal(input, message))
 }
 
 test "an unseen space can't put a siren in an area of its own" with scenarios {
@@ -852,7 +821,7 @@ test "an unseen space can't put a siren in an area of its own" with scenarios {
     at 0s warning ridge 1 "Leave now"
     """
   message = "line 4: an area's name can't begin or end with a space"
-  with_tool(() => expect_all_refuse("{input}\n", message))
+  with_tool(() => expect_refusal("{input}\n", message))
 }
 
 test "lines may end in carriage returns, and texts and garbled areas in spaces" with scenarios {
@@ -879,5 +848,5 @@ test "lines may end in carriage returns, and texts and garbled areas in spaces" 
     Never issued: warning 1 for north ridge , " Leave now "
       dam  only 1 of 2 routes  source > farm (faulty) > dam
     """
-  with_tool(() => expect_report(input, "{output}\n"))
+  with_tool(() => expect_output("", input, output))
 }
