@@ -256,6 +256,79 @@ test "a horn is stopped only once, and on a tie the wait ends first" with scenar
   with_tool(() => expect_output("--seed 166", input, output))
 }
 
+test "a siren that can't confirm a cancellation may start after it" with scenarios {
+  input = """
+    tolerate 1
+    area valley ash birch
+    area ridge dam
+    link source ash birch
+    link dam ash birch
+    delay dam 5m
+    faulty birch garbles kind warning
+    at 0s warning ridge 1 "Leave now"
+    at 1m cancellation ridge 1 "All clear"
+    """
+  output = """
+    Fault limit 1: a siren that can't hear the source needs 2 independent routes.
+    Faulty relays: 1, which is within the limit.
+
+    Sirens
+      ash    valley  quiet
+      birch  valley  faulty
+      dam    ridge   SOUNDING  sounded warning 1 at 5m1.296s, lacked routes for cancellation 1
+
+    Issued at 0s: warning 1 for ridge, "Leave now"
+      ash  accepted at 733ms   source > ash
+      dam  accepted at 1.296s  source > ash > dam
+                               source > birch (faulty) > dam
+
+    Issued at 1m0s: cancellation 1 for ridge, "All clear"
+      ash  accepted at 1m0.617s  source > ash
+      dam  only 1 of 2 routes    source > ash > dam
+
+    Never issued: warning 1 for ridge, "All clear"
+      ash  only 1 of 2 routes  source > birch (faulty) > dam > ash
+      dam  only 1 of 2 routes  source > birch (faulty) > dam
+    """
+  with_tool(() => expect_output("", input, output))
+}
+
+test "over the limit, a forgery can stop a horn while a newer warning waits" with scenarios {
+  input = """
+    tolerate 0
+    area valley ash
+    area ridge dam
+    link source ash dam
+    link ash dam
+    delay dam 30s
+    at 0s warning ridge 1 "Leave now"
+    at 1m warning ridge 2 "Shelter"
+    at 1h cancellation ridge 2 "All clear"
+    faulty ash forges at 70s cancellation ridge 1 "All clear"
+    """
+  output = """
+    Fault limit 0: a siren that can't hear the source needs 1 independent route.
+    Faulty relays: 1, which is OVER THE LIMIT, so sirens may be fooled.
+
+    Sirens
+      ash  valley  faulty
+      dam  ridge   quiet   sounded warning 1 at 30.568s, obeyed FALSE cancellation 1 at 1m10.881s, sounded warning 2 at 1m30.452s, obeyed cancellation 2 at 1h0m0.229s
+
+    Issued at 0s: warning 1 for ridge, "Leave now"
+      dam  accepted at 568ms  source > dam
+
+    Issued at 1m0s: warning 2 for ridge, "Shelter"
+      dam  accepted at 1m0.452s  source > dam
+
+    Issued at 1h0m0s: cancellation 2 for ridge, "All clear"
+      dam  accepted at 1h0m0.229s  source > dam
+
+    Never issued: cancellation 1 for ridge, "All clear"
+      dam  accepted at 1m10.881s  source > ash (faulty) > dam
+    """
+  with_tool(() => expect_output("", input, output))
+}
+
 test "a survey and --links-for answer as they would without delays" with scenarios {
   input = "{hamlet}\ndelay ash 10s\ndelay dam 30s"
   output = """

@@ -57,6 +57,16 @@ test "a wrong delay is refused, and the message for an unknown line offers delay
   })
 }
 
+test "a delay's bad time is reported before its unknown name" with scenarios {
+  input = "tolerate 0\narea ridge dam\ndelay elm soon\n"
+  with_tool(() => expect_refusal(input, "line 3: 'soon' isn't a time such as 0s, 250ms or 5m"))
+}
+
+test "a second limit is refused as a repeat, even if it isn't a number" with scenarios {
+  input = "tolerate 0\narea ridge dam\ntolerate many\n"
+  with_tool(() => expect_refusal(input, "line 3: the fault limit is already stated"))
+}
+
 test "a cancellation can't be numbered below an earlier warning" with scenarios {
   input = """
     tolerate 1

@@ -127,6 +127,63 @@ test "notices that are issued at the same time are ordered by their numbers" wit
   with_tool(() => expect_output("", input, output))
 }
 
+test "a new warning with a cancellation's time and number is cancelled by it" with scenarios {
+  input = """
+    tolerate 0
+    area ridge dam
+    link source dam
+    at 0s warning ridge 1 "Leave now"
+    at 1h cancellation ridge 2 "All clear"
+    at 1h warning ridge 2 "New fire"
+    """
+  output = """
+    Fault limit 0: a siren that can't hear the source needs 1 independent route.
+    Faulty relays: 0, which is within the limit.
+
+    Sirens
+      dam  ridge  quiet  sounded warning 1 at 733ms, obeyed cancellation 2 at 1h0m0.568s, ignored outdated warning 2 at 1h0m0.617s
+
+    Issued at 0s: warning 1 for ridge, "Leave now"
+      dam  accepted at 733ms  source > dam
+
+    Issued at 1h0m0s: cancellation 2 for ridge, "All clear"
+      dam  accepted at 1h0m0.568s  source > dam
+
+    Issued at 1h0m0s: warning 2 for ridge, "New fire"
+      dam  accepted at 1h0m0.617s  source > dam
+    """
+  with_tool(() => expect_output("", input, output))
+}
+
+test "a silent relay still sends its forgeries" with scenarios {
+  input = """
+    tolerate 1
+    area ridge ash birch dam
+    link source ash birch
+    link birch dam
+    at 0s warning ridge 1 "Leave now"
+    faulty birch silent
+    faulty birch forges at 5s warning ridge 9 "Run"
+    """
+  output = """
+    Fault limit 1: a siren that can't hear the source needs 2 independent routes.
+    Faulty relays: 1, which is within the limit.
+
+    Sirens
+      ash    ridge  SOUNDING  sounded warning 1 at 733ms
+      birch  ridge  faulty
+      dam    ridge  quiet     lacked routes for warning 1
+
+    Issued at 0s: warning 1 for ridge, "Leave now"
+      ash  accepted at 733ms  source > ash
+      dam  never heard it
+
+    Never issued: warning 9 for ridge, "Run"
+      dam  only 1 of 2 routes  source > birch (faulty) > dam
+    """
+  with_tool(() => expect_output("", input, output))
+}
+
 test "a forgery may have any number" with scenarios {
   input = """
     tolerate 1
@@ -176,6 +233,27 @@ test "lines may end in carriage returns, and texts and garbled areas in spaces" 
 
     Never issued: warning 1 for north ridge , " Leave now "
       dam  only 1 of 2 routes  source > farm (faulty) > dam
+    """
+  with_tool(() => expect_output("", input, output))
+}
+
+test "a comment runs to the line feed, past Unicode's other line breaks" with scenarios {
+  input = """
+    area ridge dam
+    link source dam
+    at 0s warning ridge 1 "Leave now"
+    # A note\u{2028}at 1m cancellation ridge 1 "All clear"
+    tolerate 0
+    """
+  output = """
+    Fault limit 0: a siren that can't hear the source needs 1 independent route.
+    Faulty relays: 0, which is within the limit.
+
+    Sirens
+      dam  ridge  SOUNDING  sounded warning 1 at 733ms
+
+    Issued at 0s: warning 1 for ridge, "Leave now"
+      dam  accepted at 733ms  source > dam
     """
   with_tool(() => expect_output("", input, output))
 }

@@ -113,6 +113,28 @@ test "a faulty relay carries no route, and uses up one spare failure" with scena
   with_tool(() => expect_output("--survey", input, output))
 }
 
+test "a faulty relay with no links uses up the spare too, so dam is covered" with scenarios {
+  input = """
+    tolerate 1
+    area ridge ash birch dam hut
+    link source ash birch
+    link dam ash birch
+    faulty hut silent
+    """
+  output = """
+    Fault limit 1: a siren that can't hear the source needs 2 independent routes.
+    Faulty relays: 1, which is within the limit.
+    Further failures to survive: 0.
+
+    Sirens
+      ash    ridge  direct
+      birch  ridge  direct
+      dam    ridge  covered
+      hut    ridge  faulty
+    """
+  with_tool(() => expect_output("--survey", input, output))
+}
+
 test "over the limit there's no spare, and with no route no bottleneck" with scenarios {
   input = """
     tolerate 0
