@@ -1,16 +1,15 @@
 import random
-import ./samples { bottleneck_by_brute_force, random_district }
+import ./samples { bottleneck_by_brute_force, link_sirens, random_road_with_faults, siren_ids }
 import ./scenario_file
 
 // The healthy sirens that aren't linked to the source.
 fn distant_sirens(plan: Scenario) -> List<RelayId> {
-  everyone = List.filled_by(plan.sites.size, index => Size(index))
-  everyone.filter(id => not plan.faulty.has(id) and not plan.source_neighbors.has(id))
+  siren_ids(plan).filter(id => not plan.faulty.has(id) and not plan.source_neighbors.has(id))
 }
 
 test "a bottleneck is the one that's found by trying every set of relays" (seed: Int) {
   var rng = random.new(seed)
-  plan = random_district(edit rng)
+  plan = random_road_with_faults(edit rng)
   mesh = Mesh(plan)
   for id in distant_sirens(plan) {
     expect mesh.bottleneck(id) == bottleneck_by_brute_force(plan, id)
@@ -36,8 +35,7 @@ fn routes_with_link(plan: Scenario, target: RelayId, from: RelayId?, to: RelayId
 
   var linked = copy plan
   if from is some(id) {
-    linked.sites[id].neighbors.push_unique(to)
-    linked.sites[to].neighbors.push_unique(id)
+    link_sirens(edit linked, id, to)
   } else {
     linked.source_neighbors.push_unique(to)
   }
@@ -47,7 +45,7 @@ fn routes_with_link(plan: Scenario, target: RelayId, from: RelayId?, to: RelayId
 
 test "one new link adds a route exactly when it joins the two sides" (seed: Int) {
   var rng = random.new(seed)
-  plan = random_district(edit rng)
+  plan = random_road_with_faults(edit rng)
   for target in rng.sample(distant_sirens(plan), 2) {
     Sides { near, far } = Mesh(plan).sides(target)
     routes = bottleneck_by_brute_force(plan, target).size

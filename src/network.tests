@@ -1,5 +1,7 @@
 import random
-import ./samples { cancellation, is_reachable, random_attack, random_plan, warning }
+import ./samples {
+  cancellation, is_reachable, random_attack_within_limit, random_healthy_mesh, siren_ids, warning,
+}
 import ./scenario_file
 
 // A model that looks at the map and at no routes. By Menger's theorem, there are more than n
@@ -16,13 +18,13 @@ fn has_enough_routes(plan: Scenario, target: Int) -> Bool {
 
 test "exactly the sirens with enough independent routes sound" (seed: Int) {
   var rng = random.new(seed)
-  plan = random_plan(edit rng)
+  plan = random_healthy_mesh(edit rng)
   for id, siren in run(plan, seed) { expect siren.is_sounding() == has_enough_routes(plan, id) }
 }
 
 test "in a healthy network, evidence follows real links from the source" (seed: Int) {
   var rng = random.new(seed)
-  plan = random_plan(edit rng)
+  plan = random_healthy_mesh(edit rng)
   for id, siren in run(plan, seed) {
     acceptance = siren.acceptance_of(warning(1)) else continue
     for route in acceptance.evidence {
@@ -53,7 +55,7 @@ const any_notice = [warning(1), cancellation(1), warning(9), cancellation(9)]
 
 // Sends a true or a false notice under any record, even an absurd one, to any sirens at any time.
 fn Network.send_anything(edit self, liar: RelayId, edit rng: random.Rng) {
-  everyone = List.filled_by(@sirens.size, index => Size(index))
+  everyone = siren_ids(@plan)
   crossed = List.filled_by(rng.below(4), _ => Size(rng.below(everyone.size + 1)))
   @send_from_faulty(liar, rng.sample(everyone, rng.between(0, everyone.size)), Outgoing {
     at: Duration.from_ms(rng.between(-1000, 4000)),
@@ -79,7 +81,7 @@ fn run_either_way(plan: Scenario, seed: Int) -> List<Siren> {
 
 test "under attack, no siren accepts a notice unless the source has already issued it" (seed: Int) {
   var rng = random.new(seed)
-  plan = random_attack(edit rng)
+  plan = random_attack_within_limit(edit rng)
   for siren in run_either_way(plan, seed) {
     for acceptance in siren.accepted {
       expect plan.issues.any(
@@ -91,7 +93,7 @@ test "under attack, no siren accepts a notice unless the source has already issu
 
 test "under attack, a siren with enough healthy routes still follows the source" (seed: Int) {
   var rng = random.new(seed)
-  plan = random_attack(edit rng)
+  plan = random_attack_within_limit(edit rng)
   is_cancelled = plan.issues.size == 2
   for id, siren in run_either_way(plan, seed) {
     if not has_enough_routes(plan, id) { continue }

@@ -1,12 +1,14 @@
 // These tests read the reports of random runs, as a user would, and set them beside the sirens.
 import random
-import ./samples { cancellation, random_attack, random_delays, random_plan, warning }
+import ./samples {
+  cancellation, random_attack_within_limit, random_delays, random_healthy_mesh, warning,
+}
 import ./scenario { Scheduled }
 import ./scenario_file
 
 // Puts some sirens in a second area, and sometimes lowers the limit so that the liars exceed it.
-fn varied_attack(seed: Int) -> Scenario {
-  var rng = random.new(seed), plan = random_attack(edit rng)
+fn two_area_attack_maybe_over_limit(seed: Int) -> Scenario {
+  var rng = random.new(seed), plan = random_attack_within_limit(edit rng)
   for edit site in plan.sites {
     if rng.chance(0.3) { site.area = "valley" }
   }
@@ -34,7 +36,7 @@ fn is_genuine(plan: Scenario, notice: Notice) -> Bool {
 }
 
 test "each siren's line says what it did about its own area's notices" (seed: Int) {
-  plan = varied_attack(seed)
+  plan = two_area_attack_maybe_over_limit(seed)
   sirens = network.run(plan, seed)
   output = describe(plan, sirens)
   expect output.contains("OVER THE LIMIT") == (plan.faulty.size > plan.fault_limit)
@@ -93,7 +95,7 @@ fn expected_rows(plan: Scenario, id: Int, verdict: Str, routes: [Route]) -> List
 test "every notice that was issued or heard has a section, with each healthy siren's routes" (
   seed: Int,
 ) {
-  plan = varied_attack(seed)
+  plan = two_area_attack_maybe_over_limit(seed)
   sirens = network.run(plan, seed)
   output = describe(plan, sirens)
 
@@ -150,7 +152,7 @@ test "a siren that's silenced by a forgery is marked, though the source later sa
 // Every liar forges what the source may also say, sooner or later, and no fault is tolerated.
 fn echoing_attack(seed: Int) -> Scenario {
   var rng = random.new(seed)
-  var plan = Scenario { ..random_plan(edit rng), fault_limit: 0, issues: [] }
+  var plan = Scenario { ..random_healthy_mesh(edit rng), fault_limit: 0, issues: [] }
   for notice in [warning(1), cancellation(1), warning(2), cancellation(2)] {
     if rng.chance(0.7) {
       plan.issues.push(Scheduled { at: rng.below(5) * 1s, notice })
@@ -198,7 +200,9 @@ test "the heading has the limit and the faulty relays, and notices come in the o
 
 // Notices come thick and fast, so that they overtake each other and often arrive during a wait.
 fn busy_attack(seed: Int) -> Scenario {
-  var rng = random.new(seed), plan = Scenario { ..varied_attack(seed), issues: [] }, at = 0s
+  var rng = random.new(seed)
+  var plan = Scenario { ..two_area_attack_maybe_over_limit(seed), issues: [] }
+  var at = 0s
   for notice in [warning(1), cancellation(1), warning(2), cancellation(2), warning(3)] {
     at += rng.below(3) * 400ms
     if rng.chance(0.7) { plan.issues.push(Scheduled { at, notice }) }

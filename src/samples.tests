@@ -2,7 +2,7 @@
 import random
 import ./fault
 import ./notice { Notice }
-import ./route { Route }
+import ./route { RelayId, Route }
 import ./scenario { Scenario, Scheduled, Site }
 
 pub fn warning(number: Int) -> Notice {
@@ -36,8 +36,17 @@ pub fn most_by_brute_force(routes: [FewRelays]) -> Int {
   most
 }
 
+pub fn siren_ids(plan: Scenario) -> List<RelayId> {
+  List.filled_by(plan.sites.size, id => Size(id))
+}
+
+pub fn link_sirens(edit plan: Scenario, one: RelayId, other: RelayId) {
+  plan.sites[one].neighbors.push_unique(other)
+  plan.sites[other].neighbors.push_unique(one)
+}
+
 // Up to nine sirens, from barely linked to fully linked, and one warning.
-pub fn random_plan(edit rng: random.Rng) -> Scenario {
+pub fn random_healthy_mesh(edit rng: random.Rng) -> Scenario {
   var plan = Scenario {
     fault_limit: rng.below(4),
     issues: [Scheduled { at: 0s, notice: warning(1) }],
@@ -48,9 +57,7 @@ pub fn random_plan(edit rng: random.Rng) -> Scenario {
     plan.sites.push(Site { name: "s{id}", area: "ridge" })
     if rng.chance(0.5) { plan.source_neighbors.push(id) }
     for other in 0..id {
-      if not rng.chance(density) { continue }
-      plan.sites[id].neighbors.push(other)
-      plan.sites[other].neighbors.push(id)
+      if rng.chance(density) { link_sirens(edit plan, id, other) }
     }
   }
 
@@ -73,14 +80,14 @@ pub const any_fault: List<fault.Fault> = [
   :forges(1m, warning(1)),
 ]
 
-// Makes as many relays faulty as the limit allows, and sometimes cancels the warning.
-pub fn random_attack(edit rng: random.Rng) -> Scenario {
-  var plan = random_plan(edit rng)
+// Makes as many of a mesh's relays faulty as the limit allows, and sometimes cancels the warning.
+pub fn random_attack_within_limit(edit rng: random.Rng) -> Scenario {
+  var plan = random_healthy_mesh(edit rng)
   if rng.chance(0.5) {
     plan.issues.push(Scheduled { at: 2s, notice: cancellation(1) })
   }
 
-  for id in rng.sample(List.filled_by(plan.sites.size, index => Size(index)), plan.fault_limit) {
+  for id in rng.sample(siren_ids(plan), plan.fault_limit) {
     plan.faulty[id] = rng.sample(any_fault, rng.between(1, 4))
   }
 
@@ -98,7 +105,7 @@ pub fn random_delays(edit rng: random.Rng, siren_count: Size) -> Map<Size, Durat
 }
 
 // Up to ten sirens, few of which hear the source. The faulty ones may be over the limit.
-pub fn random_district(edit rng: random.Rng) -> Scenario {
+pub fn random_road_with_faults(edit rng: random.Rng) -> Scenario {
   var plan = Scenario {
     fault_limit: rng.below(3),
     sites: List.filled_by(rng.between(4, 10), id => Site { name: "s{id}", area: "ridge" }),
@@ -106,16 +113,14 @@ pub fn random_district(edit rng: random.Rng) -> Scenario {
   }
 
   // They stand along a road, and links are short, so that one bottleneck often lies behind another.
-  var road = List.filled_by(plan.sites.size, index => Size(index))
+  var road = siren_ids(plan)
   rng.shuffle(edit road)
   range = rng.between(2, 5)
   for at, id in road {
     if at < range and rng.chance(0.8) { plan.source_neighbors.push(id) }
     if rng.chance(0.1) { plan.faulty[id] = rng.sample(any_fault, 2) }
     for other in road[max(at - range, 0)..at] {
-      if not rng.chance(0.6) { continue }
-      plan.sites[id].neighbors.push(other)
-      plan.sites[other].neighbors.push(id)
+      if rng.chance(0.6) { link_sirens(edit plan, id, other) }
     }
   }
 
@@ -138,7 +143,7 @@ pub fn is_reachable(plan: Scenario, target: Int, removed: Int) -> Bool {
 // The smallest set of other healthy relays whose loss leaves a distant siren no route, and of
 // several, the one that leaves the fewest sirens with any route. It tries every set.
 pub fn bottleneck_by_brute_force(plan: Scenario, target: Int) -> List<Size> {
-  everyone = List.filled_by(plan.sites.size, index => Size(index))
+  everyone = siren_ids(plan)
   var best = copy everyone, fewest_left = 0
   for removed in 0..1 << everyone.size {
     if u64(removed).count_ones() > best.size or is_reachable(plan, target, removed) { continue }

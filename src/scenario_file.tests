@@ -1,5 +1,5 @@
 import random
-import ./samples { cancellation, random_attack, random_delays, warning }
+import ./samples { cancellation, random_attack_within_limit, random_delays, warning }
 
 const sample = """
   tolerate 1  # a comment
@@ -182,7 +182,7 @@ fn fault_text(fault: Fault) -> Text {
 
 // The proofs are about the Scenario, so they're only of use if it's the one that was written.
 test "a scenario reads back as written, whichever end names a link, and however often" (seed: Int) {
-  var rng = random.new(seed), plan = random_attack(edit rng)
+  var rng = random.new(seed), plan = random_attack_within_limit(edit rng)
   var lines: List<Text> = ["tolerate {plan.fault_limit}"], links = List<(Text, Text)>()
   for id, edit site in plan.sites {
     if id > 0 and rng.chance(0.3) { site.area = "valley" }

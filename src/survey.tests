@@ -1,14 +1,14 @@
 // These tests set a survey's verdicts beside what happens in a run.
 import random
-import ./samples { any_fault, random_district, random_plan, warning }
+import ./samples { any_fault, random_healthy_mesh, random_road_with_faults, warning }
 
-fn random_network(edit rng: random.Rng) -> Scenario {
-  if each(false, true) { random_plan(edit rng) } else { random_district(edit rng) }
+fn random_mesh_or_road(edit rng: random.Rng) -> Scenario {
+  if each(false, true) { random_healthy_mesh(edit rng) } else { random_road_with_faults(edit rng) }
 }
 
 test "a direct or covered siren accepts the notice, whichever spare relays fail" (seed: Int) {
   var rng = random.new(seed)
-  plan = random_network(edit rng)
+  plan = random_mesh_or_road(edit rng)
   var later = copy plan
   for _ in 0..spare(plan) {
     later.faulty[rng.below(plan.sites.size)] = rng.sample(any_fault, 2)
@@ -22,7 +22,7 @@ test "a direct or covered siren accepts the notice, whichever spare relays fail"
 
 test "a weak siren accepts nothing once the relays that the survey names are silent" (seed: Int) {
   var rng = random.new(seed)
-  plan = random_network(edit rng)
+  plan = random_mesh_or_road(edit rng)
   for id, verdict in judge_all(plan) {
     further: List<RelayId> = match verdict {
       :cut_off(_) => []

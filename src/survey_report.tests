@@ -1,5 +1,5 @@
 import random
-import ./samples { bottleneck_by_brute_force, random_district }
+import ./samples { bottleneck_by_brute_force, random_road_with_faults }
 
 fn listed(ids: [RelayId]) -> Text { ids.map(id => "s{id}").join(" ") }
 
@@ -42,7 +42,7 @@ fn expected_lines(plan: Scenario) -> List<Text> {
 
 test "a survey has the verdicts and the groups that a slow model gives" (seed: Int) {
   var rng = random.new(seed)
-  plan = random_district(edit rng)
+  plan = random_road_with_faults(edit rng)
   output = describe(plan, survey.judge_all(plan))
   expect output.lines()[2..].map(line => line.words().list().join(" ")) == expected_lines(plan)
 }
