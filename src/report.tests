@@ -31,6 +31,13 @@ fn lines_below(output: Str, title: Str) -> List<Text> {
   rows
 }
 
+// Takes an event such as "sounded warning 1 at 2s" apart. "lacked routes" has no time, and gives
+// none.
+fn deed_and_time(event: Str) -> (Str, Duration)? {
+  (deed, some(printed_time)) = event.cut_text(" at ") else return none
+  (deed, time.parse_duration(printed_time) else panic("an event ends with its time"))
+}
+
 fn is_genuine(plan: Scenario, notice: Notice) -> Bool {
   plan.issues.any(issue => issue.notice == notice)
 }
@@ -169,8 +176,7 @@ test "a siren's line says FALSE for exactly what the source hadn't said by then"
   plan = echoing_attack(seed)
   for row in lines_below(describe(plan, network.run(plan, seed)), "Sirens") {
     for event in row.split(',') {
-      (deed, some(printed_time)) = event.cut_text(" at ") else continue
-      when = time.parse_duration(printed_time) else panic("an event ends with its time")
+      (deed, when) = deed_and_time(event) else continue
       said = plan.issues.filter(issue => issue.at <= when).map(issue => copy issue.notice)
       expect deed.contains("FALSE")
         == not said.any(notice => deed.ends_with("{notice.kind.name} {notice.number}"))
@@ -217,8 +223,7 @@ fn delayed_row(row: Str, delay: Duration) -> Text {
   parts = words[3..].join(" ").split(',').map(part => copy part.trim())
   var timed = List<(Duration, Text, Int)>()
   for part in parts {
-    (deed, some(printed_time)) = part.cut_text(" at ") else continue
-    when = time.parse_duration(printed_time) else panic("an event ends with its time")
+    (deed, when) = deed_and_time(part) else continue
     number = deed.words().last()?.to_int() else panic("a deed ends with its notice's number")
     timed.push((if deed.starts_with("sounded") { when + delay } else { when }, deed, number))
   }

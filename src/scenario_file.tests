@@ -13,6 +13,19 @@ const sample = """
   at 1m30s cancellation ridge 1 "All clear"
   """
 
+// Why the text is refused, or none if it's read.
+fn mistake_in(text: Str) -> Mistake? {
+  _ = parse(text) catch mistake { return mistake }
+  none
+}
+
+// The same for a line that's added to the sample, which has to be the line that's blamed.
+fn problem_with(line: Str) -> Problem? {
+  mistake = try mistake_in("{sample}\n{line}")
+  expect mistake.line_number == 10
+  mistake.problem
+}
+
 test "each kind of line is read, with either line ending" {
   text = each("{sample}", "\u{feff}" + sample.replace("\n", "\r\n"))
   expect parse(text) == Scenario {
@@ -46,7 +59,7 @@ test "however its lines end, a scenario is read whole, or refused where two run 
   }
 
   if first_joined is some(number) {
-    expect refusal_of(text) == "{number}: a carriage return is in the middle of the line"
+    expect mistake_in(text) == Mistake { line_number: number, problem: :stray_carriage_return }
   } else {
     expect parse(text) == parse(sample)
   }
@@ -55,26 +68,7 @@ test "however its lines end, a scenario is read whole, or refused where two run 
 test "a carriage return anywhere inside a line comes before any other mistake on it" {
   line = each("at 2m warning ridge 2 'Go now' ", "area coast \"open", "siren \u{1b}", " ")
   at = each(0..line.size)
-  expect refusal_of("{sample}\n{line[..at]}\r{line[at..]}\r\n")
-    == "10: a carriage return is in the middle of the line"
-}
-
-// The line's number and the message.
-fn refusal_of(text: Str) -> Text? {
-  _ = parse(text) catch mistake {
-    return "{try mistake.line_number}: {mistake.problem.message()}"
-  }
-
-  none
-}
-
-fn problem_with(line: Str) -> Problem? {
-  _ = parse("{sample}\n{line}") catch mistake {
-    expect mistake.line_number == 10
-    return mistake.problem
-  }
-
-  none
+  expect problem_with("{line[..at]}\r{line[at..]}\r\n") == :stray_carriage_return
 }
 
 test "a mistake is refused with its line" {
@@ -101,8 +95,7 @@ test "an area is declared with no space at either end, though a liar's may have 
   for area in ["{space}coast", "coast{space}", "ridge{space}", "{space}"] {
     // This comes before any mistake in the sirens' names.
     for names in ["elm", "ash", "source", "a>b"] {
-      expect refusal_of("{sample}\narea '{area}' {names}")
-        == "10: an area's name can't begin or end with a space"
+      expect problem_with("area '{area}' {names}") == :padded_area
     }
 
     expect problem_with("area '{area}'") == :expected("area AREA SIREN...")
@@ -120,11 +113,11 @@ test "white space that can't be printed is refused as a control character, in an
 test "a number has to be whole and in range" {
   expect problem_with("at 0s warning ridge 0 Go") is none
   expect problem_with("at 2m warning ridge {Int.max_value()} Go") is none
-  expect parse("tolerate {Int.max_value()}") fails Mistake { problem: :bad_number(_), .. }
+  expect mistake_in("tolerate {Int.max_value()}")?.problem is some(:bad_number(_))
 
   word = each("-1", "1.5", "two", "9223372036854775808")
   expect problem_with("at 0s warning ridge {word} Go") == :bad_number(word)
-  expect parse("tolerate {word}") fails Mistake { problem: :bad_number(_), .. }
+  expect mistake_in("tolerate {word}")?.problem is some(:bad_number(_))
 }
 
 test "a line of the wrong shape is refused" {
@@ -216,9 +209,9 @@ test "a number may be used again in another area, but not for the same kind in t
 }
 
 // The first notice is on line 4.
-fn parse_with(issues: [Scheduled]) -> Scenario {
+fn text_with(issues: [Scheduled]) -> Text {
   lines = issues.map(issue => scheduled_text(issue.at, issue.notice))
-  parse("tolerate 1\narea ridge ash\narea valley birch\n{lines.join("\n")}")
+  "tolerate 1\narea ridge ash\narea valley birch\n{lines.join("\n")}"
 }
 
 // Each area counts upward as time passes, with gaps and ties. The notices are then shuffled.
@@ -243,7 +236,7 @@ fn well_numbered_issues(edit rng: random.Rng) -> List<Scheduled> {
 test "notices whose numbers agree with their times are read in any order" (seed: Int) {
   var rng = random.new(seed)
   issues = well_numbered_issues(edit rng)
-  expect parse_with(issues).issues == issues
+  expect parse(text_with(issues)).issues == issues
 }
 
 // A model of the message for a notice that's written below these others.
@@ -280,15 +273,13 @@ test "the first line that repeats or clashes with one above it is refused" (seed
 
   for index, issue in issues {
     message = expected_refusal(issues[..index], issue) else continue
-    _ = parse_with(issues) catch mistake {
-      expect mistake.line_number == index + 4 and mistake.problem.message() == message
-      return
-    }
-
-    panic("line {index + 4} wasn't refused with '{message}'")
+    expect mistake_in(text_with(issues)) is some(mistake)
+      and mistake.line_number == index + 4
+      and mistake.problem.message() == message
+    return
   }
 
-  expect parse_with(issues).issues == issues
+  expect parse(text_with(issues)).issues == issues
 }
 
 test "a fault has to be a known one, of a known siren" {
@@ -308,22 +299,20 @@ test "a delay needs one declared siren and one time" {
 
 test "a siren has at most one delay, even if that's 0s" {
   lines = "delay ash {each("0s", "5s")}\ndelay ash {each("0s", "5s")}"
-  expect parse("{sample}\n{lines}") fails Mistake {
-    line_number: some(11),
-    problem: :delay_repeated("ash"),
-  }
+  expect mistake_in("{sample}\n{lines}")
+    == Mistake { line_number: 11, problem: :delay_repeated("ash") }
 }
 
 test "the fault limit has no default" {
-  expect parse(each("", "area ridge ash")) fails Mistake {
-    line_number: none,
-    problem: :limit_missing,
-  }
+  expect mistake_in(each("", "area ridge ash"))
+    == Mistake { line_number: none, problem: :limit_missing }
 }
 
 test "damaged text is read or refused, and never panics" (position: u16, new_byte: u8?) {
   var input = copy sample.bytes
   index = Int(position) % input.size
   if new_byte is some(byte) { input[index] = byte } else { input.truncate(index) }
-  _ = parse(input.utf8_lossy()) catch mistake { expect not mistake.problem.message().is_empty() }
+  if mistake_in(input.utf8_lossy()) is some(mistake) {
+    expect not mistake.problem.message().is_empty()
+  }
 }
