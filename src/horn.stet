@@ -1,84 +1,97 @@
 // When a siren acts on the notices that it accepted. A horn has no effect on the radio, so its
 // waits are worked out after the run.
 import ./scenario { Scenario, numbers_agree_with_times }
-import ./siren { Acceptance, Effect, Siren }
+import ./siren { Acceptance, Siren }
 import ./notice { Notice }
+
+// What a siren does about a notice for its area: it sounds a warning, obeys a cancellation, or
+// ignores either as outdated.
+pub type Deed = sounded | obeyed | ignored
 
 // `cause` is a position among the siren's acceptances. The time is an Int because a long wait may
 // end past the largest Duration, and a sum of those would be clamped.
-pub data Event { micros: Int, cause: Size, effect: Effect }
+pub data Event { micros: Int, cause: Size, deed: Deed }
+
+// An event whose deed isn't known yet, since that depends on the events before it.
+data Turn { micros: Int, cause: Size }
 
 // Lists what it did about its own area's notices, by time and then in the order of acceptance.
 pub fn timeline(siren: Siren, delay: Duration) -> List<Event> {
   proved require siren.accepted_in_time_order()
   claim is_timeline(siren, delay, result)
 
-  var events = schedule(siren, delay)
+  turns = schedule(siren, delay)
+  var events = List<Event>()
   var start: Size? = none  // The event that started the warning that the horn is sounding.
-  spec planned = events
-  for at in 0..events.size {
-    invariant every later in at..events.size { events[later].effect == planned[later].effect }
-    invariant every earlier in 0..at { has_right_effect(siren.accepted, events, earlier) }
+  for at, turn in turns {
+    invariant turns_of(events) == turns[..at]
+    invariant every earlier in 0..at { has_right_deed(siren.accepted, events, earlier) }
     invariant if start is some(index) { lasts_until(events, index, at) }
     invariant every index in 0..at {
       if lasts_until(events, index, at) { start == index }
     }
 
-    notice = siren.accepted[events[at].cause].notice
-    if start is some(index) and covers(notice, siren.accepted[events[index].cause].notice) {
-      events[at].effect = :silenced
-    }
-
-    match events[at].effect {
+    acceptance = siren.accepted[turn.cause]
+    stops_horn =
+      start is some(index) and covers(acceptance.notice, siren.accepted[events[index].cause].notice)
+    deed = deed_for(acceptance, stops_horn)
+    events.push(Event { micros: turn.micros, cause: turn.cause, deed })
+    match deed {
       :sounded => start = at
-      :silenced => start = none
-      :superseded | :other_area => {}
+      :obeyed => start = none
+      :ignored => {}
     }
   }
 
   events
 }
 
-// Puts the events in order, each with the effect that it would have had with no delay.
-fn schedule(siren: Siren, delay: Duration) -> List<Event> {
+// Even an outdated cancellation is obeyed if it stops the horn, since the warning that outdated it
+// may still be waiting.
+fn deed_for(acceptance: Acceptance, stops_horn: Bool) -> Deed {
+  if stops_horn { return :obeyed }
+  if acceptance.standing == :outdated { return :ignored }
+  match acceptance.notice.kind {
+    :warning => :sounded
+    :cancellation => :obeyed
+  }
+}
+
+// Says when each acceptance is acted on, in that order. A warning that's cancelled while it waits
+// gets no turn.
+fn schedule(siren: Siren, delay: Duration) -> List<Turn> {
   proved require siren.accepted_in_time_order()
   claim is_schedule(siren, delay, result)
-  claim every event in result { event.effect == siren.accepted[event.cause].effect }
 
   accepted = siren.accepted
-  var events = List<Event>()
+  var turns = List<Turn>()
   for cause, acceptance in accepted {
-    invariant every event in events {
-      event.cause < cause
-        and event.effect == accepted[event.cause].effect
-        and is_on_time(accepted, delay, event)
-        and is_acted_on(accepted, delay, event.cause)
+    invariant every turn in turns {
+      turn.cause < cause
+        and is_on_time(accepted, delay, turn)
+        and is_acted_on(accepted, delay, turn.cause)
     }
 
     invariant every earlier in 0..cause {
       if is_acted_on(accepted, delay, earlier) {
-        any event in events { event.cause == earlier }
+        any turn in turns { turn.cause == earlier }
       }
     }
 
-    invariant events.all_distinct(event => event.cause)
+    invariant turns.all_distinct(turn => turn.cause)
 
-    effect = acceptance.effect
-    match effect {
-      :sounded => {
+    match acceptance.standing {
+      :current if acceptance.notice.kind == :warning => {
         due = acceptance.at.micros() + delay.micros()
-        if not is_cancelled_before(siren, cause, due) {
-          events.push(Event { micros: due, cause, effect })
-        }
+        if not is_cancelled_before(siren, cause, due) { turns.push(Turn { micros: due, cause }) }
       }
-      :silenced | :superseded =>
-        events.push(Event { micros: acceptance.at.micros(), cause, effect })
+      :current | :outdated => turns.push(Turn { micros: acceptance.at.micros(), cause })
       :other_area => {}
     }
   }
 
-  events.sort_by(event => (event.micros, event.cause))
-  events
+  turns.sort_by(turn => (turn.micros, turn.cause))
+  turns
 }
 
 // To sound after this would undo the cancellation. One that was ignored as outdated counts too: it
@@ -105,13 +118,17 @@ fn covers(notice: Notice, warning: Notice) -> Bool {
 }
 
 pub spec fn is_timeline(siren: Siren, delay: Duration, events: [Event]) -> Bool {
-  is_schedule(siren, delay, events)
-    and every at in 0..events.size { has_right_effect(siren.accepted, events, at) }
+  is_schedule(siren, delay, turns_of(events))
+    and every at in 0..events.size { has_right_deed(siren.accepted, events, at) }
+}
+
+spec fn turns_of(events: [Event]) -> [Turn] {
+  events.map(event => Turn { micros: event.micros, cause: event.cause })
 }
 
 // A cancellation is obeyed if it covers the warning that the horn is sounding at that moment. Any
-// other event has the effect that it would have had with no delay.
-spec fn has_right_effect(accepted: [Acceptance], events: [Event], at: Int) -> Bool {
+// other event has the deed that it would have had with no delay.
+spec fn has_right_deed(accepted: [Acceptance], events: [Event], at: Int) -> Bool {
   event = events.get(at) else return false
   acceptance = accepted.get(event.cause) else return false
   stops_horn = any start in 0..at {
@@ -120,46 +137,51 @@ spec fn has_right_effect(accepted: [Acceptance], events: [Event], at: Int) -> Bo
       and cancels(acceptance.notice, warning.notice)
   }
 
-  event.effect == if stops_horn { :silenced } else { acceptance.effect }
+  event.deed == if stops_horn { :obeyed } else { deed_with_no_delay(acceptance) }
+}
+
+spec fn deed_with_no_delay(acceptance: Acceptance) -> Deed {
+  if acceptance.is_current_warning() { return :sounded }
+  if acceptance.standing == :current { :obeyed } else { :ignored }
 }
 
 // The event at `start` starts a warning, and the horn is still sounding it just before the one at
 // `end`, since it has neither started another nor obeyed a cancellation.
 spec fn lasts_until(events: [Event], start: Int, end: Int) -> Bool {
   0 <= start < end <= events.size
-    and events[start].effect == :sounded
-    and every between in start + 1..end { events[between].effect is not :sounded | :silenced }
+    and events[start].deed == :sounded
+    and every between in start + 1..end { events[between].deed is not :sounded | :obeyed }
 }
 
-// Each acceptance that's acted on has one event, at the right time and in the right place.
-spec fn is_schedule(siren: Siren, delay: Duration, events: [Event]) -> Bool {
-  (every event in events {
-    is_on_time(siren.accepted, delay, event) and is_acted_on(siren.accepted, delay, event.cause)
+// Each acceptance that's acted on has one turn, at the right time and in the right place.
+spec fn is_schedule(siren: Siren, delay: Duration, turns: [Turn]) -> Bool {
+  (every turn in turns {
+    is_on_time(siren.accepted, delay, turn) and is_acted_on(siren.accepted, delay, turn.cause)
   })
     and (every cause in 0..siren.accepted.size {
       if is_acted_on(siren.accepted, delay, cause) {
-        any event in events { event.cause == cause }
+        any turn in turns { turn.cause == cause }
       }
     })
-    and events.all_distinct(event => event.cause)
-    and events.sorted((one, other) => (one.micros, one.cause) < (other.micros, other.cause))
+    and turns.all_distinct(turn => turn.cause)
+    and turns.sorted((one, other) => (one.micros, one.cause) < (other.micros, other.cause))
 }
 
 // Only a sounding waits, and it waits for exactly the delay.
-spec fn is_on_time(accepted: [Acceptance], delay: Duration, event: Event) -> Bool {
-  acceptance = accepted.get(event.cause) else return false
-  wait = if acceptance.effect == :sounded { delay } else { 0s }
-  event.micros == acceptance.at.micros() + wait.micros()
+spec fn is_on_time(accepted: [Acceptance], delay: Duration, turn: Turn) -> Bool {
+  acceptance = accepted.get(turn.cause) else return false
+  wait = if acceptance.is_current_warning() { delay } else { 0s }
+  turn.micros == acceptance.at.micros() + wait.micros()
 }
 
 spec fn is_acted_on(accepted: [Acceptance], delay: Duration, cause: Int) -> Bool {
   acceptance = accepted.get(cause) else return false
-  match acceptance.effect {
-    :sounded => not any later in cause + 1..accepted.size {
+  match acceptance.standing {
+    :current if acceptance.notice.kind == :warning => not any later in cause + 1..accepted.size {
       accepted[later].at.micros() < acceptance.at.micros() + delay.micros()
         and cancels(accepted[later].notice, acceptance.notice)
     }
-    :silenced | :superseded => true
+    :current | :outdated => true
     :other_area => false
   }
 }
@@ -170,8 +192,8 @@ spec fn cancels(all_clear: Notice, warning: Notice) -> Bool {
     and all_clear.number >= warning.number
 }
 
-// The first harm: a horn that starts after the all clear, for a warning that the all clear covers
-// or that was issued before it.
+// After an all clear, no horn starts for a warning that the all clear covers, or that was issued
+// before it.
 pub proof fn no_wait_undoes_a_cancellation(
   plan: Scenario,
   siren: Siren,
@@ -182,7 +204,7 @@ pub proof fn no_wait_undoes_a_cancellation(
   claim every event in events {
     warning = siren.accepted[event.cause]
     every all_clear in siren.accepted {
-      if event.effect == :sounded
+      if event.deed == :sounded
           and all_clear.notice.kind == :cancellation
           and all_clear.notice.area == siren.area
           and all_clear.at.micros() < event.micros {
@@ -193,41 +215,46 @@ pub proof fn no_wait_undoes_a_cancellation(
   }
 }
 
-// The second: a horn that goes on with a warning past an all clear that covers it. By then it has
-// stopped, or started another warning.
+// No horn goes on with a warning past an all clear that covers it. By then it has stopped, or
+// started another warning.
 pub proof fn no_warning_outlasts_its_cancellation(siren: Siren, delay: Duration, events: [Event]) {
   require is_timeline(siren, delay, events)
   claim every at, start in events {
     every all_clear in siren.accepted {
-      if start.effect == :sounded
-          and cancels(all_clear.notice, siren.accepted[start.cause].notice) {
+      if start.deed == :sounded and cancels(all_clear.notice, siren.accepted[start.cause].notice) {
         any later in at + 1..events.size {
-          events[later].effect is :silenced | :sounded
-            and events[later].micros <= all_clear.at.micros()
+          events[later].deed is :obeyed | :sounded and events[later].micros <= all_clear.at.micros()
         }
       }
     }
   }
 }
 
-// The third: a horn that's stopped in the middle of a warning that nothing has cancelled.
+// No horn is stopped in the middle of a warning that nothing has cancelled.
 pub proof fn only_its_cancellation_stops_a_warning(siren: Siren, delay: Duration, events: [Event]) {
   require is_timeline(siren, delay, events), siren.accepted_in_time_order(), delay >= 0s
   claim every at, stop in events {
     every start in 0..at {
-      if stop.effect == :silenced and lasts_until(events, start, at) {
+      if stop.deed == :obeyed and lasts_until(events, start, at) {
         cancels(siren.accepted[stop.cause].notice, siren.accepted[events[start].cause].notice)
       }
     }
   }
 }
 
-// The fourth: a siren that's called SOUNDING or quiet, though its events leave it the other way.
+// A siren is called SOUNDING exactly when its events leave the horn going.
 pub proof fn horn_ends_as_reported(siren: Siren, delay: Duration, events: [Event]) {
   require is_timeline(siren, delay, events), siren.accepted_in_time_order(), delay >= 0s
-  claim siren.is_sounding() == any at, start in events {
-    start.effect == :sounded
-      and every later in at + 1..events.size { events[later].effect != :silenced }
+  claim siren.is_left_sounding() == any at, start in events {
+    start.deed == :sounded and every later in at + 1..events.size { events[later].deed != :obeyed }
+  }
+
+  // The notice in force is acted on, since any cancellation that ended its wait would supersede it.
+  prove if siren.in_force is some(latest) {
+    any event in events {
+      siren.accepted[event.cause].notice == latest
+        and siren.accepted[event.cause].standing == :current
+    }
   }
 }
 
@@ -235,13 +262,15 @@ pub proof fn horn_ends_as_reported(siren: Siren, delay: Duration, events: [Event
 pub proof fn no_delay_changes_nothing(siren: Siren, events: [Event]) {
   require is_timeline(siren, 0s, events), siren.accepted_in_time_order()
   claim every cause, acceptance in siren.accepted {
-    (acceptance.effect != :other_area) == any event in events {
+    (acceptance.standing != :other_area) == any event in events {
       event.cause == cause and event.micros == acceptance.at.micros()
     }
   }
 
   claim every at in 1..events.size { events[at - 1].cause < events[at].cause }
-  claim every event in events { event.effect == siren.accepted[event.cause].effect }
+  claim every event in events {
+    event.deed == deed_with_no_delay(siren.accepted[event.cause])
+  }
 
   prove every at, event in events {
     every other in 0..events.size { (other < at) == (events[other].cause < event.cause) }
@@ -250,14 +279,14 @@ pub proof fn no_delay_changes_nothing(siren: Siren, events: [Event]) {
   // Whatever outdates a cancellation has already taken the horn from any warning that it covers.
   prove every at, event in events {
     every start in 0..at {
-      if siren.accepted[event.cause].effect == :superseded
-          and events[start].effect == :sounded
+      if siren.accepted[event.cause].standing == :outdated
+          and events[start].deed == :sounded
           and cancels(
             siren.accepted[event.cause].notice,
             siren.accepted[events[start].cause].notice,
           ) {
         any between in events[start].cause + 1..event.cause {
-          siren.accepted[between].effect is :sounded | :silenced
+          siren.accepted[between].standing == :current
         }
       }
     }

@@ -60,9 +60,9 @@ fn live_through(delay: Duration, heard: [(Duration, Notice)]) -> List<Event> {
         covers_horn = sounding is some(number) and number <= notice.number
         if is_all_clear and (covers_horn or not is_outdated) {
           sounding = none
-          events.push(Event { micros: now.micros(), cause, effect: :silenced })
+          events.push(Event { micros: now.micros(), cause, deed: :obeyed })
         } else if is_outdated {
-          events.push(Event { micros: now.micros(), cause, effect: :superseded })
+          events.push(Event { micros: now.micros(), cause, deed: :ignored })
         } else {
           waiting.push(cause)
         }
@@ -70,7 +70,7 @@ fn live_through(delay: Duration, heard: [(Duration, Notice)]) -> List<Event> {
 
       if at + delay == now and waiting.has(cause) {
         sounding = notice.number
-        events.push(Event { micros: now.micros(), cause, effect: :sounded })
+        events.push(Event { micros: now.micros(), cause, deed: :sounded })
       }
     }
   }

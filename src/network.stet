@@ -28,7 +28,7 @@ pub fn run(plan: Scenario, seed: Int) -> List<Siren> {
   // that ends silent during a fire or sounding after the all clear.
   claim if plan.faulty.size <= plan.fault_limit {
     every id, siren in result {
-      if siren.is_sounding() {
+      if siren.is_left_sounding() {
         any issue in plan.issues {
           issue.notice.kind == :warning and issue.notice.area == plan.sites[id].area
         }
@@ -40,7 +40,7 @@ pub fn run(plan: Scenario, seed: Int) -> List<Siren> {
     every id, siren in result {
       every hops: Size {
         if has_healthy_routes(plan, id, hops) {
-          siren.is_sounding() == has_standing_warning(plan, plan.sites[id].area)
+          siren.is_left_sounding() == has_standing_warning(plan, plan.sites[id].area)
         }
       }
     }
@@ -213,12 +213,13 @@ pub spec fn follow_the_order_of_issue(plan: Scenario, sirens: [Siren]) -> Bool {
 }
 
 // Once it has accepted a cancellation for its area, no warning that was issued at an earlier time
-// sounds its horn, or keeps it sounding.
+// is accepted as current, or stays in force. For a warning that was accepted before the
+// cancellation and is still waiting to sound, see `horn.no_wait_undoes_a_cancellation`.
 spec fn keeps_cancellations(plan: Scenario, siren: Siren) -> Bool {
   every at, all_clear in siren.accepted {
     if all_clear.notice.kind == :cancellation and all_clear.notice.area == siren.area {
       (every later in at + 1..siren.accepted.size {
-        if siren.accepted[later].effect == :sounded {
+        if siren.accepted[later].is_current_warning() {
           not plan.is_issued_before(siren.accepted[later].notice, all_clear.notice)
         }
       })
@@ -233,7 +234,7 @@ spec fn keeps_cancellations(plan: Scenario, siren: Siren) -> Bool {
 // earlier, and none that was issued earlier counts against it.
 spec fn ignores_only_old_news(plan: Scenario, siren: Siren) -> Bool {
   every at, ignored in siren.accepted {
-    if ignored.effect == :superseded {
+    if ignored.standing == :outdated {
       (any cause in siren.accepted[..at] {
         cause.notice.area == ignored.notice.area
           and not plan.is_issued_before(cause.notice, ignored.notice)

@@ -19,7 +19,9 @@ fn has_enough_routes(plan: Scenario, target: Int) -> Bool {
 test "exactly the sirens with enough independent routes sound" (seed: Int) {
   var rng = random.new(seed)
   plan = random_healthy_mesh(edit rng)
-  for id, siren in run(plan, seed) { expect siren.is_sounding() == has_enough_routes(plan, id) }
+  for id, siren in run(plan, seed) {
+    expect siren.is_left_sounding() == has_enough_routes(plan, id)
+  }
 }
 
 test "in a healthy network, evidence follows real links from the source" (seed: Int) {
@@ -44,8 +46,8 @@ test "when a cancellation races its warning, either may win, and the siren ends 
   var overtaken = 0
   for seed in 0..50 {
     sirens = run(plan, seed)
-    expect sirens.all(siren => siren.accepted.size == 2 and not siren.is_sounding())
-    if sirens[2].accepted[1].effect == :superseded { overtaken += 1 }
+    expect sirens.all(siren => siren.accepted.size == 2 and not siren.is_left_sounding())
+    if sirens[2].accepted[1].standing == :outdated { overtaken += 1 }
   }
 
   expect 0 < overtaken < 50
@@ -98,7 +100,7 @@ test "under attack, a siren with enough healthy routes still follows the source"
   for id, siren in run_either_way(plan, seed) {
     if not has_enough_routes(plan, id) { continue }
     expect plan.issues.all(issue => siren.acceptance_of(issue.notice) is not none)
-    expect siren.is_sounding() == not is_cancelled
+    expect siren.is_left_sounding() == not is_cancelled
   }
 }
 
@@ -106,7 +108,7 @@ test "one liar more than the limit can fool a siren" {
   var plan = scenario_file.parse("tolerate 2\narea ridge a b c far\nlink far a b c")
   liars = each(2, 3)
   for id in 0..liars { plan.faulty[id] = [:forges(0s, warning(9))] }
-  expect run(plan, 1)[3].is_sounding() == (liars == 3)
+  expect run(plan, 1)[3].is_left_sounding() == (liars == 3)
 }
 
 test "a liar that knows the warning in advance can't bring it forward" (seed: Int) {

@@ -65,13 +65,13 @@ fn summary_row(plan: Scenario, siren: Siren) -> List<Text> {
   claim result.size >= 3
     and result[0] == plan.sites[siren.id].name
     and result[1] == plan.sites[siren.id].area
-  claim (result[2] == "SOUNDING") == (siren.is_sounding() and not plan.faulty.has(siren.id))
+  claim (result[2] == "SOUNDING") == (siren.is_left_sounding() and not plan.faulty.has(siren.id))
 
   name = plan.sites[siren.id].name
   if plan.faulty.has(siren.id) { return [name, siren.area, "faulty"] }
 
   var events = horn.timeline(siren, plan.delay_of(siren.id))
-    .filter_map(event => event_text(plan, siren.accepted[event.cause], event))
+    .map(event => event_text(plan, siren.accepted[event.cause], event))
   for issue in plan.issues {
     notice = issue.notice
     if notice.area == siren.area and siren.acceptance_of(notice) is none {
@@ -79,20 +79,19 @@ fn summary_row(plan: Scenario, siren: Siren) -> List<Text> {
     }
   }
 
-  state = if siren.is_sounding() { "SOUNDING" } else { "quiet" }
+  state = if siren.is_left_sounding() { "SOUNDING" } else { "quiet" }
   [name, siren.area, state, events.join(", ")]
 }
 
-fn event_text(plan: Scenario, acceptance: Acceptance, event: horn.Event) -> Text? {
+fn event_text(plan: Scenario, acceptance: Acceptance, event: horn.Event) -> Text {
   notice = acceptance.notice
   was_issued = plan.issues.any(issue => issue.notice == notice and issue.at <= acceptance.at)
   cause = if was_issued { notice.label() } else { "FALSE {notice.label()}" }
   at = time_text(event.micros)
-  match event.effect {
+  match event.deed {
     :sounded => "sounded {cause} at {at}"
-    :silenced => "obeyed {cause} at {at}"
-    :superseded => "ignored outdated {cause} at {at}"
-    :other_area => none
+    :obeyed => "obeyed {cause} at {at}"
+    :ignored => "ignored outdated {cause} at {at}"
   }
 }
 

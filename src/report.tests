@@ -79,7 +79,7 @@ test "each siren's line says what it did about its own area's notices" (seed: In
       }
     }
 
-    state = if sirens[id].is_sounding() { "SOUNDING" } else { "quiet" }
+    state = if sirens[id].is_left_sounding() { "SOUNDING" } else { "quiet" }
     expect rows[id] == "{site.name} {site.area} {state} {events.join(", ")}".trim_end()
   }
 }

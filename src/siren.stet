@@ -9,11 +9,16 @@ pub type Sender = source | relay(RelayId)
 // One copy of a notice. `crossed` lists the relays before its sender, if the sender is honest.
 pub data Message { notice: Notice, crossed: List<RelayId> }
 
-// What a notice does to the horn. The last two leave it as it was.
-pub type Effect = sounded | silenced | superseded | other_area
+// How a notice stood at the moment that it was accepted. A current one was for the siren's own
+// area, and nothing that had been accepted superseded it. horn.stet works out what the horn did
+// about it.
+pub type Standing = current | outdated | other_area
 
-// `effect` is for a siren with no delay. horn.stet works out what a delay makes of it.
-pub data Acceptance { notice: Notice, at: Duration, evidence: List<Route>, effect: Effect }
+pub data Acceptance { notice: Notice, at: Duration, evidence: List<Route>, standing: Standing }
+
+pub spec fn Acceptance.is_current_warning(self) -> Bool {
+  @standing == :current and @notice.kind == :warning
+}
 
 pub type Siren {
   pub readonly id: RelayId,
@@ -35,7 +40,7 @@ pub type Siren {
   // The notice in force is the latest that was accepted for this area, in whatever order they came.
   claim if @in_force is some(latest) {
     latest.area == @area and any acceptance in @accepted {
-      acceptance.notice == latest and acceptance.effect is :sounded | :silenced
+      acceptance.notice == latest and acceptance.standing == :current
     }
   }
   claim every acceptance in @accepted {
@@ -44,21 +49,17 @@ pub type Siren {
     }
   }
 
-  // A notice sounds the horn only if nothing that was accepted before supersedes it, and is ignored
-  // as outdated only if one that came into force does.
+  // A notice is current only if nothing that was accepted before supersedes it, and is outdated
+  // only if one that came into force does.
   claim every at, acceptance in @accepted {
     is_outdated = any earlier in @accepted[..at] { earlier.notice.supersedes(acceptance.notice) }
-    match acceptance.effect {
-      :sounded | :silenced => acceptance.notice.area == @area and not is_outdated
-      :superseded => any earlier in @accepted[..at] {
-        earlier.effect is :sounded | :silenced and earlier.notice.supersedes(acceptance.notice)
+    match acceptance.standing {
+      :current => acceptance.notice.area == @area and not is_outdated
+      :outdated => any earlier in @accepted[..at] {
+        earlier.standing == :current and earlier.notice.supersedes(acceptance.notice)
       }
       :other_area => acceptance.notice.area != @area
     }
-  }
-  claim every acceptance in @accepted {
-    (if acceptance.effect == :sounded { acceptance.notice.kind == :warning })
-      and if acceptance.effect == :silenced { acceptance.notice.kind == :cancellation }
   }
 
 pub fn Siren.new(id: RelayId, area: Str, fault_limit: Size, relay_count: Size) -> Siren {
@@ -72,8 +73,10 @@ pub proof fn enough_routes_convince(siren: Siren, notice: Notice, routes: List<R
   claim siren.has_accepted(notice)
 }
 
-pub fn Siren.is_sounding(self) -> Bool {
-  // It sounds if, and only if, it has accepted a warning for its area that isn't cancelled.
+// Whether the horn is going once every wait is over, given what's been accepted so far. A siren
+// with a delay may not have started yet.
+pub fn Siren.is_left_sounding(self) -> Bool {
+  // That's so if, and only if, it has accepted a warning for its area that isn't cancelled.
   claim result == any acceptance in @accepted {
     acceptance.notice.kind == :warning
       and acceptance.notice.area == @area
@@ -166,14 +169,13 @@ pub fn Siren.hear(edit self, sender: Sender, message: Message, now: Duration) ->
     @accepted_in_time_order()
   }
 
-  // The horn changes only when a notice is accepted, and just as the acceptance records.
+  // Only accepting a current notice changes how the horn will be left, and its kind says which way.
   claim if @accepted.size == old @accepted.size {
-    @is_sounding() == (old self).is_sounding()
+    @is_left_sounding() == (old self).is_left_sounding()
   } else {
-    @accepted.last() is some(newest) and match newest.effect {
-      :sounded => @is_sounding()
-      :silenced => not @is_sounding()
-      :superseded | :other_area => @is_sounding() == (old self).is_sounding()
+    @accepted.last() is some(newest) and match newest.standing {
+      :current => @is_left_sounding() == (newest.notice.kind == :warning)
+      :outdated | :other_area => @is_left_sounding() == (old self).is_left_sounding()
     }
   }
 
@@ -202,22 +204,19 @@ pub fn Siren.hear(edit self, sender: Sender, message: Message, now: Duration) ->
   prove if is_pending { are_too_few(earlier_routes, @fault_limit) }
   proof evidence.only_the_newest_can_complete(earlier_routes, kept, route, @fault_limit)
   if is_pending and evidence.completed_by(route, kept, @fault_limit) is some(found) {
-    effect = effect_of(notice, @area, @in_force)
-    @accepted.push(Acceptance { notice, at: now, evidence: found, effect })
-    if effect is :sounded | :silenced { @in_force = notice }
+    standing = standing_of(notice, @area, @in_force)
+    @accepted.push(Acceptance { notice, at: now, evidence: found, standing })
+    if standing == :current { @in_force = notice }
   }
 
   // Sirens further on may need this route, whether or not this one believes the notice.
   Message { notice, crossed: route.relays }
 }
 
-fn effect_of(notice: Notice, area: Str, in_force: Notice?) -> Effect {
+fn standing_of(notice: Notice, area: Str, in_force: Notice?) -> Standing {
   if notice.area != area { return :other_area }
-  if in_force is some(latest) and latest.supersedes(notice) { return :superseded }
-  match notice.kind {
-    :warning => :sounded
-    :cancellation => :silenced
-  }
+  if in_force is some(latest) and latest.supersedes(notice) { return :outdated }
+  :current
 }
 
 // Returns none for a copy that has been here already, or whose record no real copy could have.

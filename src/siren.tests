@@ -1,3 +1,4 @@
+import ./notice { Kind }
 import ./samples { FewRelays, cancellation, most_by_brute_force, warning }
 
 fn new_siren() -> Siren { Siren(0, "ridge", fault_limit: 1, relay_count: 9) }
@@ -84,7 +85,7 @@ test "it accepts as soon as any of the copies so far are enough" (
 
     onward = siren.hear_along(relays.map(relay => Size(relay)), warning(1))
     expect (onward is not none) == (is_plausible and is_news)
-    expect siren.is_sounding() == (most_by_brute_force(plausible) > limit)
+    expect siren.is_left_sounding() == (most_by_brute_force(plausible) > limit)
   }
 }
 
@@ -93,23 +94,27 @@ fn Siren.confirm(edit self, notice: Notice) {
   @hear_along([2], notice)
 }
 
-fn Siren.effects(self) -> List<Effect> { @accepted.map(acceptance => acceptance.effect) }
+fn Siren.standings(self) -> List<(Standing, Kind)> {
+  @accepted.map(acceptance => (acceptance.standing, acceptance.notice.kind))
+}
 
 test "a warning sounds the siren, a cancellation silences it, and a new warning sounds it again" {
   var siren = new_siren()
   for (notice, is_sounding) in [(warning(1), true), (cancellation(2), false), (warning(3), true)] {
     siren.confirm(notice)
-    expect siren.is_sounding() == is_sounding
+    expect siren.is_left_sounding() == is_sounding
   }
 
-  expect siren.effects() == [:sounded, :silenced, :sounded]
+  expect siren.standings()
+    == [(:current, :warning), (:current, :cancellation), (:current, :warning)]
 }
 
 test "a warning that arrives after its cancellation doesn't sound" {
   var siren = new_siren()
   siren.confirm(cancellation(each(1, 2)))
   siren.confirm(warning(1))
-  expect not siren.is_sounding() and siren.effects() == [:silenced, :superseded]
+  expect not siren.is_left_sounding()
+  expect siren.standings() == [(:current, :cancellation), (:outdated, :warning)]
 }
 
 test "a cancelled warning that's replayed doesn't sound again, even from the source" {
@@ -118,7 +123,8 @@ test "a cancelled warning that's replayed doesn't sound again, even from the sou
   siren.confirm(cancellation(1))
   siren.hear_along([3], warning(1))
   siren.hear_along([], warning(1))
-  expect not siren.is_sounding() and siren.effects() == [:sounded, :silenced]
+  expect not siren.is_left_sounding()
+  expect siren.standings() == [(:current, :warning), (:current, :cancellation)]
 }
 
 test "an old, an unconfirmed or another area's cancellation doesn't silence the siren" {
@@ -127,11 +133,13 @@ test "an old, an unconfirmed or another area's cancellation doesn't silence the 
   siren.confirm(warning(3))
   siren.confirm(cancellation(2))
   siren.confirm(Notice { ..cancellation(4), area: "valley" })
-  expect siren.is_sounding() and siren.effects() == [:sounded, :superseded, :other_area]
+  expect siren.is_left_sounding()
+  expect siren.standings()
+    == [(:current, :warning), (:outdated, :cancellation), (:other_area, :cancellation)]
 }
 
 test "another area's warning is passed on, but doesn't sound" {
   var siren = new_siren()
   expect siren.hear_along([], Notice { ..warning(1), area: "valley" }) is not none
-  expect not siren.is_sounding()
+  expect not siren.is_left_sounding()
 }
