@@ -1,8 +1,8 @@
 // Describes a finished run: what each siren did, and then the evidence for each notice.
 import time
-import unicode
 import ./evidence
 import ./horn
+import ./layout { heading, section }
 import ./network { are_as_declared, is_as_declared }
 import ./notice { Notice }
 import ./route { Route }
@@ -29,18 +29,6 @@ pub fn describe(plan: Scenario, sirens: [Siren]) -> Text {
   sections.join("\n")
 }
 
-pub fn heading(plan: Scenario) -> Text {
-  needed = (plan.fault_limit + 1).with_noun("independent route", "independent routes")
-  standing = if plan.is_within_limit() {
-    "within the limit"
-  } else {
-    "OVER THE LIMIT, so sirens may be fooled"
-  }
-
-  "Fault limit {plan.fault_limit}: a siren that can't hear the source needs {needed}.\n"
-    + "Faulty relays: {plan.faulty.size}, which is {standing}.\n"
-}
-
 // The notices that reached a healthy siren, though the source never issued them.
 fn false_notices(plan: Scenario, sirens: [Siren]) -> Set<Notice> {
   var notices = Set<Notice>()
@@ -52,12 +40,6 @@ fn false_notices(plan: Scenario, sirens: [Siren]) -> Set<Notice> {
   }
 
   notices
-}
-
-pub fn section(title: Str, rows: [List<Text>]) -> Text {
-  var text = "{title}\n"
-  for line in unicode.format_table(rows, []).lines() { text.add("  {line.trim_end()}\n") }
-  text
 }
 
 fn summary_row(plan: Scenario, siren: Siren) -> List<Text> {

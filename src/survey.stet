@@ -2,8 +2,9 @@
 part proofs/verdicts
 
 import ./evidence { are_among, are_independent, crosses_any }
+import ./links { is_healthy_route, is_well_linked, routes_make_well_linked }
 import ./mesh { Mesh, Sides }
-import ./network { is_healthy_route, is_well_linked, routes_make_well_linked }
+import ./network
 import ./route { RelayId, Route, is_within }
 import ./scenario { Scenario }
 import ./witness { are_routes_to, blocks_every_route, has_routes, is_bottleneck }

@@ -1,5 +1,5 @@
 // Puts a survey, or the advice for one siren, into words.
-import ./report { heading, section }
+import ./layout { heading, section }
 import ./route { RelayId }
 import ./scenario { Scenario, source_name }
 import ./survey { Advice, Verdict }

@@ -1,6 +1,6 @@
 // Checks what the search for routes found, so that the proofs needn't trust that search.
 import ./evidence { are_independent, crosses_any }
-import ./network { is_healthy_route, is_next_hop }
+import ./links { is_healthy_route, is_next_hop }
 import ./route { RelayId, Route }
 import ./scenario { Scenario }
 
