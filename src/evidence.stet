@@ -127,6 +127,10 @@ fn every_index(routes: [Route]) -> List<Size> {
 
 // Chooses `count` independent routes from those at the indexes in `candidates`. It has to
 // backtrack, since one short route can block two longer ones that are independent of each other.
+//
+// Failing that way would mean trying every combination, so it first looks for a quick reason why
+// there can't be `count`: too few ends, or too few blockers. These shortcuts only end a search that
+// would fail, so they never change which routes are chosen.
 fn choose(routes: [Route], candidates: [Size], count: Size) -> List<Route>? {
   claim if result is some(found) { found.size == count and are_independent(found) }
   claim if result is some(found) {
@@ -138,8 +142,8 @@ fn choose(routes: [Route], candidates: [Size], count: Size) -> List<Route>? {
   claim if result is none { falls_short(routes, candidates, count) }
 
   if count == 0 { return [] }
-  if lack_pairs_of_ends(routes, candidates, count) { return none }
-  if have_bottleneck(routes, candidates, count - 1) { return none }
+  if Ends.all.any(which => have_too_few_ends(routes, candidates, count, which)) { return none }
+  if have_too_few_blockers(routes, candidates, count) { return none }
   for at, index in candidates {
     invariant if falls_short(routes, candidates[at..], count) {
       falls_short(routes, candidates, count)
@@ -171,21 +175,46 @@ fn extend(first: Route, routes: [Route], candidates: [Size], more: Size) -> List
   found
 }
 
-// Returns true if it finds `width` relays such that every candidate crosses one of them, in which
-// case at most `width` are independent. False notices always have such a bottleneck, and finding
-// it saves trying every combination of their routes. Away from the routes' ends it picks greedily,
-// and a miss only costs time.
-fn have_bottleneck(routes: [Route], candidates: [Size], width: Size) -> Bool {
-  claim if result { falls_short(routes, candidates, width + 1) }
+// Which of a route's relays to count: the first, by which it leaves the source, the last, by which
+// it reaches the siren, or both. Counting both helps where the same relays adjoin the source and
+// the siren, since no blockers show that shortage.
+type Ends = both | first | last
 
-  if have_few_ends(routes, candidates, width) { return true }
+// Independent routes can't share an end, and there aren't enough of these to go around.
+fn have_too_few_ends(routes: [Route], candidates: [Size], count: Size, which: Ends) -> Bool {
+  require count > 0
+  claim if result { falls_short(routes, candidates, count) }
+
+  needed = if which == :both { 2 * count } else { count }
+  var ends = List<RelayId>()
+  for index in candidates {
+    relays = routes[index].relays
+    if relays.is_empty() { return false }
+    (first, last) = (relays[0], relays[relays.size - 1])
+    if which == :both and first == last { return false }  // This route needs only one.
+    if which != :last { ends.push_unique(first) }
+    if which != :first { ends.push_unique(last) }
+    if ends.size >= needed { return false }
+  }
+
+  proof if which == :both { pairs_limit_choices(routes, candidates, ends, count) }
+  proof if which != :both { blockers_limit_choices(routes, candidates, ends, count) }
+  true
+}
+
+// Blockers are relays such that every candidate crosses one of them, so independent routes need one
+// each. This looks for fewer than `count`, which a false notice always has in its liars. It picks
+// greedily, and a miss only costs time.
+fn have_too_few_blockers(routes: [Route], candidates: [Size], count: Size) -> Bool {
+  require count > 0
+  claim if result { falls_short(routes, candidates, count) }
 
   var open = copy candidates
-  spec var picked = List<RelayId>()
-  for round in 0..width {
-    invariant picked.size <= round
+  spec var blockers = List<RelayId>()
+  for round in 1..count {
+    invariant blockers.size < round
     invariant every index in candidates {
-      open.has(index) or (index < routes.size and crosses_any(routes[index], picked))
+      open.has(index) or (index < routes.size and crosses_any(routes[index], blockers))
     }
 
     var crossings = Map<RelayId, Int>()
@@ -195,46 +224,9 @@ fn have_bottleneck(routes: [Route], candidates: [Size], width: Size) -> Bool {
 
     busiest = crossings.keys().max_by(relay => crossings[relay]) else break
     open.retain(index => not routes[index].relays.has(busiest))
-    spec picked = picked + [busiest]
+    spec blockers = blockers + [busiest]
   }
 
-  proof if open.is_empty() { bottleneck_limits_routes(routes, candidates, picked, width) }
+  proof if open.is_empty() { blockers_limit_choices(routes, candidates, blockers, count) }
   open.is_empty()
-}
-
-// The candidates all leave the source, or all reach the siren, by at most `width` relays.
-fn have_few_ends(routes: [Route], candidates: [Size], width: Size) -> Bool {
-  claim if result { falls_short(routes, candidates, width + 1) }
-
-  var firsts = List<RelayId>(), lasts = List<RelayId>()
-  for index in candidates {
-    relays = routes[index].relays
-    if relays.is_empty() { return false }
-    firsts.push_unique(relays[0])
-    lasts.push_unique(relays[relays.size - 1])
-    if firsts.size > width and lasts.size > width { return false }
-  }
-
-  proof if firsts.size <= width { bottleneck_limits_routes(routes, candidates, firsts, width) }
-  proof if lasts.size <= width { bottleneck_limits_routes(routes, candidates, lasts, width) }
-  true
-}
-
-// Each candidate begins and ends at different relays, and there are too few of those to give
-// `count` routes two each. No bottleneck shows that, when the same relays adjoin the source and the
-// siren.
-fn lack_pairs_of_ends(routes: [Route], candidates: [Size], count: Size) -> Bool {
-  require count > 0
-  claim if result { falls_short(routes, candidates, count) }
-
-  var ends = List<RelayId>()
-  for index in candidates {
-    [first, .., last] = routes[index].relays else return false
-    ends.push_unique(first)
-    ends.push_unique(last)
-    if first == last or ends.size >= 2 * count { return false }
-  }
-
-  proof pairs_limit_routes(routes, candidates, ends, count)
-  true
 }

@@ -41,7 +41,7 @@ test "many routes through too few relays are ruled out without trying every comb
 }
 
 // The links are few at one end of the routes, and the relays that are crossed most are elsewhere.
-test "too few links at the source or at the siren are always seen as a bottleneck" (seed: Int) {
+test "too few links at the source or at the siren are always seen from the ends" (seed: Int) {
   var rng = random.new(seed), routes = List<Route>()
   links = rng.between(1, 10)
   is_at_source = each(true, false)
@@ -53,10 +53,11 @@ test "too few links at the source or at the siren are always seen as a bottlenec
     routes.push(Route(relays))
   }
 
-  expect have_bottleneck(routes, every_index(routes), links)
+  which: Ends = if is_at_source { :first } else { :last }
+  expect have_too_few_ends(routes, every_index(routes), links + 1, which)
 }
 
-// Any of the ends may come first or last, so it takes nearly all of them to make a bottleneck.
+// Any of the ends may come first or last, so it takes nearly all of them to block every route.
 test "routes that compete for the same ends are counted without trying every combination" (
   seed: Int,
 ) {

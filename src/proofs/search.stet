@@ -59,21 +59,21 @@ proof fn first_is_no_help(routes: [Route], candidates: [Size], count: Int) {
   claim if falls_short(routes, candidates[1..], count) { falls_short(routes, candidates, count) }
 }
 
-// Independent routes would need a picked relay each, just as false ones need a faulty relay each.
-proof fn bottleneck_limits_routes(
+// Independent routes would need a blocker each, just as false ones need a faulty relay each.
+proof fn blockers_limit_choices(
   routes: [Route],
   candidates: [Size],
-  picked: [RelayId],
-  width: Int,
+  blockers: [RelayId],
+  count: Int,
 ) {
-  require picked.size <= width
-  require every index in candidates { index < routes.size and crosses_any(routes[index], picked) }
-  claim falls_short(routes, candidates, width + 1)
+  require blockers.size < count
+  require every index in candidates { index < routes.size and crosses_any(routes[index], blockers) }
+  claim falls_short(routes, candidates, count)
 
   prove every others: List<Route> {
-    if is_choice(routes, candidates, others) { others.size <= width }
+    if is_choice(routes, candidates, others) { others.size < count }
   } by {
-    if others.size > width { one_route_is_healthy(others, width, picked) }
+    if others.size >= count { one_route_is_healthy(others, count - 1, blockers) }
   }
 }
 
@@ -84,7 +84,7 @@ spec fn crosses_two(route: Route, relays: [RelayId]) -> Bool {
 }
 
 // Independent routes would need two of the ends each.
-proof fn pairs_limit_routes(routes: [Route], candidates: [Size], ends: [RelayId], count: Int) {
+proof fn pairs_limit_choices(routes: [Route], candidates: [Size], ends: [RelayId], count: Int) {
   require ends.size < 2 * count
   require every index in candidates { index < routes.size and crosses_two(routes[index], ends) }
   claim falls_short(routes, candidates, count)
