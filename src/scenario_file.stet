@@ -53,6 +53,20 @@ pub fn Problem.message(self) -> Text {
 
 pub data Mistake { line_number: Int?, problem: Problem }
 
+// A scenario as far as it's been read. The limit may be stated on any line, so it may not have one
+// yet.
+type Draft {
+  fault_limit: Size? = none,
+  sites: List<Site> = [],
+  source_neighbors: List<RelayId> = [],
+  issues: List<Scheduled> = [],
+  faulty: Map<RelayId, List<Fault>> = Map(),
+  delays: Map<RelayId, Duration> = Map(),
+}
+
+// Only the first mistake is reported, so users see the order of the checks. Lines are read from the
+// top. Within a line, its characters are checked first, then the shape of its statement, and then
+// its words, in the order of the steps in the `read_` function for that statement.
 pub fn parse(text: Str) -> Scenario {
   claim if succeeds { numbers_agree_with_times(result.issues) }
 
@@ -65,23 +79,25 @@ pub fn parse(text: Str) -> Scenario {
     }
   }
 
-  var plan = Scenario { fault_limit: 0 }, has_limit = false
+  var draft = Draft {}
   for index, line in text.trim_prefix("\u{feff}").lines() {
-    invariant have_trimmed_areas(plan.sites)
+    invariant have_trimmed_areas(draft.sites)
 
-    read_line(edit plan, edit has_limit, line) catch problem {
+    draft.read_statement(words_of(line)) catch problem {
       fail Mistake { line_number: index + 1, problem }
     }
   }
 
-  if not has_limit { fail Mistake { line_number: none, problem: :limit_missing } }
-  plan
+  Draft { fault_limit: stated_limit, sites, source_neighbors, issues, faulty, delays } = take draft
+  fault_limit = stated_limit else fail Mistake { line_number: none, problem: :limit_missing }
+  Scenario { fault_limit, sites, source_neighbors, issues, faulty, delays }
 }
 
-fn read_line(edit plan: Scenario, edit has_limit: Bool, line: Str) {
-  claim if numbers_agree_with_times(old plan.issues) { numbers_agree_with_times(plan.issues) }
-  claim if have_trimmed_areas(old plan.sites) { have_trimmed_areas(plan.sites) }
+spec fn have_trimmed_areas(sites: [Site]) -> Bool {
+  every site in sites { unicode.trim(site.area) == site.area }
+}
 
+fn words_of(line: Str) -> List<Text> {
   // An editor may show it as a line break, but shlex takes it for a blank or part of a comment.
   if line.trim_end_chars("\r").has('\r') { fail Problem.stray_carriage_return }
 
@@ -89,69 +105,90 @@ fn read_line(edit plan: Scenario, edit has_limit: Bool, line: Str) {
 
   // Any word may be printed later, in the report or in a message.
   if words.any(word => word.chars.any(c => c.is_unsafe_to_print())) { fail Problem.unprintable }
+  words
+}
 
-  match words {
-    [] => {}
-    ["tolerate", limit] => {
-      if has_limit { fail Problem.limit_repeated }
-      plan.fault_limit = Size.of(read_number(limit)) else fail Problem.bad_number(limit)
-      has_limit = true
-    }
-    ["area", area, _, ..] => for name in words[2..] { add_site(edit plan, name, area) }
-    ["link", from, _, ..] => for to in words[2..] { add_link(edit plan, from, to) }
-    ["at", ..] => add_issue(edit plan, read_scheduled(words))
-    ["faulty", name, ..] => add_fault(edit plan, name, read_fault(words[2..]))
-    ["delay", name, length] => add_delay(edit plan, name, read_time(length))
-    ["tolerate", ..] => fail Problem.expected("tolerate COUNT")
-    ["area", ..] => fail Problem.expected("area AREA SIREN...")
-    ["link", ..] => fail Problem.expected("link NAME NEIGHBOR...")
-    ["faulty"] => fail Problem.expected("faulty SIREN FAULT")
-    ["delay", ..] => fail Problem.expected("delay SIREN TIME")
+fn Draft.read_statement(edit self, words: [Text]) {
+  claim if numbers_agree_with_times(old @issues) { numbers_agree_with_times(@issues) }
+  claim if have_trimmed_areas(old @sites) { have_trimmed_areas(@sites) }
+
+  keyword = words.first() else return
+  match keyword {
+    "tolerate" => @read_limit(words)
+    "area" => @read_area(words)
+    "link" => @read_links(words)
+    "at" => @add_issue(read_scheduled(words))
+    "faulty" => @read_faulty(words)
+    "delay" => @read_delay(words)
     else =>
       fail Problem.expected("a line that begins with tolerate, area, link, at, faulty or delay")
   }
 }
 
-spec fn have_trimmed_areas(sites: [Site]) -> Bool {
-  every site in sites { unicode.trim(site.area) == site.area }
+fn Draft.read_limit(edit self, words: [Text]) {
+  [_, limit] = words else fail Problem.expected("tolerate COUNT")
+  if @fault_limit is not none { fail Problem.limit_repeated }
+  @fault_limit = Size.of(read_number(limit)) else fail Problem.bad_number(limit)
 }
 
-fn add_site(edit plan: Scenario, name: Str, area: Str) {
+fn Draft.read_area(edit self, words: [Text]) {
+  [_, area, _, ..] = words else fail Problem.expected("area AREA SIREN...")
   if unicode.trim(area) != area { fail Problem.padded_area }
+  for name in words[2..] { @add_site(name, area) }
+}
 
+fn Draft.read_links(edit self, words: [Text]) {
+  [_, from, _, ..] = words else fail Problem.expected("link NAME NEIGHBOR...")
+  for to in words[2..] { @add_link(from, to) }
+}
+
+fn Draft.read_faulty(edit self, words: [Text]) {
+  [_, name, ..] = words else fail Problem.expected("faulty SIREN FAULT")
+  fault = read_fault(words[2..])
+  if name == source_name { fail Problem.faulty_source }
+  id = @find_siren(name)
+  @faulty.get_or_insert(id, []).push(fault)
+}
+
+fn Draft.read_delay(edit self, words: [Text]) {
+  [_, name, length] = words else fail Problem.expected("delay SIREN TIME")
+  delay = read_time(length)
+  id = @find_siren(name)
+  if @delays.has(id) { fail Problem.delay_repeated(name) }
+  @delays[id] = delay
+}
+
+fn Draft.add_site(edit self, name: Str, area: Str) {
   // The report writes a route as its names with '>' between them.
   if name.is_empty() or name.chars.any(c => c.is_space() or c == '>') {
     fail Problem.bad_name(name)
   }
 
-  if name == source_name or plan.sites.any(site => site.name == name) {
-    fail Problem.name_taken(name)
-  }
-
-  plan.sites.push(Site { name, area })
+  if name == source_name or @sites.any(site => site.name == name) { fail Problem.name_taken(name) }
+  @sites.push(Site { name, area })
 }
 
-fn add_link(edit plan: Scenario, from: Str, to: Str) {
+fn Draft.add_link(edit self, from: Str, to: Str) {
   if from == to { fail Problem.linked_to_itself }
   if from == source_name or to == source_name {
-    neighbor = find_siren(plan, if from == source_name { to } else { from })
-    plan.source_neighbors.push_unique(neighbor)
+    neighbor = @find_siren(if from == source_name { to } else { from })
+    @source_neighbors.push_unique(neighbor)
     return
   }
 
-  (one, other) = (find_siren(plan, from), find_siren(plan, to))
-  plan.sites[one].neighbors.push_unique(other)
-  plan.sites[other].neighbors.push_unique(one)
+  (one, other) = (@find_siren(from), @find_siren(to))
+  @sites[one].neighbors.push_unique(other)
+  @sites[other].neighbors.push_unique(one)
 }
 
-fn add_issue(edit plan: Scenario, take issue: Scheduled) {
-  claim if fails :out_of_order(_, _) { not numbers_agree_with_times(old plan.issues + [old issue]) }
+fn Draft.add_issue(edit self, take issue: Scheduled) {
+  claim if fails :out_of_order(_, _) { not numbers_agree_with_times(old @issues + [old issue]) }
 
   Notice { kind, area, number, .. } = issue.notice
-  if not plan.sites.any(site => site.area == area) { fail Problem.unknown_area(area) }
+  if not @sites.any(site => site.area == area) { fail Problem.unknown_area(area) }
 
   // Neither of two such notices would supersede the other, so sirens could end up disagreeing.
-  for earlier in plan.issues {
+  for earlier in @issues {
     if earlier.notice.number == number
         and earlier.notice.kind == kind
         and earlier.notice.area == area {
@@ -160,12 +197,12 @@ fn add_issue(edit plan: Scenario, take issue: Scheduled) {
   }
 
   // This loop is separate, so that a repeat is refused as one even if it also clashes further up.
-  for above in plan.issues {
+  for above in @issues {
     check_order(issue, above)
     check_order(above, issue)
   }
 
-  plan.issues.push(issue)
+  @issues.push(issue)
 }
 
 // Sirens go by numbers alone, so a notice has to supersede those that its area was sent before.
@@ -177,20 +214,8 @@ fn check_order(one: Scheduled, other: Scheduled) {
   }
 }
 
-fn add_fault(edit plan: Scenario, name: Str, take fault: Fault) {
-  if name == source_name { fail Problem.faulty_source }
-  id = find_siren(plan, name)
-  plan.faulty.get_or_insert(id, []).push(fault)
-}
-
-fn add_delay(edit plan: Scenario, name: Str, delay: Duration) {
-  id = find_siren(plan, name)
-  if plan.delays.has(id) { fail Problem.delay_repeated(name) }
-  plan.delays[id] = delay
-}
-
-fn find_siren(plan: Scenario, name: Str) -> RelayId {
-  plan.sites.find_where(site => site.name == name) else fail Problem.unknown_siren(name)
+fn Draft.find_siren(self, name: Str) -> RelayId {
+  @sites.find_where(site => site.name == name) else fail Problem.unknown_siren(name)
 }
 
 fn read_fault(words: [Text]) -> Fault {

@@ -289,6 +289,17 @@ test "a fault has to be a known one, of a known siren" {
   expect problem_with("faulty {rest}") is some(:expected(_))
 }
 
+test "a line with several mistakes is refused for the one that's checked first" {
+  expect problem_with("siren \u{1b} 'open") == :open_quote
+  expect problem_with("siren \u{1b}") == :unprintable
+  expect problem_with("tolerate 1 2") == :expected("tolerate COUNT")
+  expect problem_with("area coast ash a>b") == :name_taken("ash")
+  expect problem_with("link elm elm") == :linked_to_itself
+  expect problem_with("at soon alert rigde two Go") == :bad_time("soon")
+  expect problem_with("at 0s warning rigde two Go") == :bad_number("two")
+  expect problem_with("faulty {each("source", "elm")} holds warnings soon") == :bad_time("soon")
+}
+
 test "a delay needs one declared siren and one time" {
   expect problem_with("delay elm 5s\narea ridge elm") == :unknown_siren("elm")
   for word in ["-1s", "30", "soon"] { expect problem_with("delay ash {word}") == :bad_time(word) }
