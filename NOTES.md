@@ -39,34 +39,25 @@ same or a lower number.
 ## Other rules
 - An area has one warning in force at a time, so two fires there can't be cancelled separately.
 - Evidence must reach back to the source, so no siren vouches for a notice in place of its routes.
-- The source is never faulty.
-- Links delay and reorder copies, but lose none. A relay with a lossy radio counts as faulty.
-- Every siren relays every notice, including outdated ones and those for other areas.
+- Links may reorder copies, and a relay with a lossy radio counts as faulty.
 - A siren belongs to one area. Names, areas and texts are compared byte for byte.
-- A siren ignores a copy whose route names that siren, a relay twice, or a relay that doesn't exist.
-- Each hop takes from 100 ms to 1 s. A run lasts until no copy is left in the air, and every wait is
-  over.
+- A run lasts until no copy is left in the air, and every wait is over.
 - A cancellation ends the wait of a warning that it covers even if the cancellation is itself ignored
-  as outdated, because a newer warning came first.
-- A cancellation that's accepted at the very moment a wait ends comes second: the warning sounds, and
-  then the cancellation takes effect.
-- A comment runs to the line feed, and may contain Unicode's other line breaks.
-- A carriage return in the middle of a line is reported before any other mistake on that line. A
-  scenario that isn't UTF-8 is refused as a whole, before any line is read.
-- A quoted area that begins or ends with a tab, or other white space that no word may have, is refused
-  for its control character, since that check comes first.
-- In a `delay` line, a bad time is reported before an unknown name or a second delay.
+  as outdated, because a newer warning came first. One that's accepted at the very moment a wait ends
+  comes second: the warning sounds, and then the cancellation takes effect.
 - Notice numbers are whole and start from 0. The source can't issue two warnings, or two
   cancellations, with the same area and number, or a notice for an area that has no sirens.
-- A line that repeats a kind, area and number is refused as a repeat, even if it's also out of order.
 - Times are rounded down to the microsecond, so two notices within the same one can't clash.
 - A relay's faults apply in the order that they're listed, and only to what it passes on. So a silent
   relay still sends its forgeries.
-- A siren that can't confirm a cancellation keeps sounding.
 - A scenario may have more faulty relays than its limit. The report then says so, and marks as FALSE
   any notice in a siren's line that the source hadn't issued when the siren accepted it, even if the
   source later issues it word for word.
-- The report doesn't say whether a faulty siren sounded. It shows routes as they were recorded, so
-  the part before a faulty relay may be a lie. Sirens themselves don't know which relays are faulty.
-- Giving both `--survey` and `--links-for` is refused before the scenario is read. A name is looked up
-  afterwards, so a mistake in the scenario is reported in place of an unknown name.
+- The report doesn't say whether a faulty siren sounded. Sirens themselves don't know which relays are
+  faulty.
+- Only the first mistake is reported, in this order: both `--survey` and `--links-for`, a scenario that
+  isn't UTF-8, a mistake on a line, a missing limit, and an unknown name for `--links-for`.
+- Within a line, a carriage return in its middle comes before any other mistake. A control character,
+  such as a tab at the end of a quoted area, comes before an area's spaces. A second limit comes before
+  its bad number, and a delay's bad time before an unknown name or a second delay. A repeated kind, area
+  and number comes before being out of order.
